@@ -1,0 +1,130 @@
+// Fixed storage for records, which many contexts can be writing at once.
+//
+// A record gets its sequence number, and its place in the queue that consoles read, only when it's
+// committed. So a writer that's interrupted holds up nobody: it keeps one slot, and the rest go
+// around it. When no slot is vacant, the oldest committed record gives up its own.
+import ./buffer { Buffer }
+
+// The right to write one record. The ticket tells it from later uses of the same slot.
+pub type Reservation { slot: Size, ticket: Size }
+
+// The reservation was already committed or abandoned.
+pub data Closed {}
+
+Closed is Shown {
+  fn text(self) -> Text { "the reservation is no longer open" }
+}
+
+pub type Record { text: Buffer, pub readonly is_truncated: Bool = false }
+
+pub fn Record.bytes(self) -> [u8] { @text.bytes() }
+
+// Keeps as much as fits. Nothing is added after a cut, since that would hide a gap in the text.
+fn Record.extend(edit self, bytes: [u8]) {
+  if @is_truncated { return }
+  @is_truncated = bytes.size > @text.room()
+  @text.extend(if @is_truncated { bytes[..@text.room()].trim_partial_char() } else { bytes })
+}
+
+type Status = vacant | open(Size) | committed(Size)  // These hold a ticket and a sequence number.
+type Slot { status: Status, record: Record }
+
+pub type Records {
+  slots: List<Slot>,
+  vacant: List<Size>,  // A stack of slots, of which the first vacant_count are in use.
+  vacant_count: Size,
+  queue: List<Size>,  // A ring of the committed slots, with the oldest at head.
+  head: Size = 0,
+  next_ticket: Size = 0,
+
+  // The records that are still stored have the sequence numbers first..next.
+  pub readonly first: Size = 0,
+  pub readonly next: Size = 0,
+
+  // Counts the records that never got a number, because they were refused or abandoned.
+  pub readonly lost: Size = 0,
+}
+
+pub fn Records.new(capacity: Size, record_size: Size) -> Records {
+  require capacity >= 1
+
+  empty = Slot { status: :vacant, record: Record { text: Buffer.new(record_size) } }
+  Records {
+    slots: List.filled(capacity, empty),
+    vacant: List.filled_by(capacity, slot => Size(slot)),
+    vacant_count: capacity,
+    queue: List.filled(capacity, Size(0)),
+  }
+}
+
+// Opens an empty record. If every slot is being written, it counts a lost record and returns none.
+pub fn Records.reserve(edit self) -> Reservation? {
+  index = @free_a_slot() else {
+    @lost += 1
+    return none
+  }
+
+  ticket = @next_ticket
+  @next_ticket += 1
+  edit slot = @slots[index]
+  slot.status = :open(ticket)
+  slot.record.text.truncate(0)
+  slot.record.is_truncated = false
+  Reservation { slot: index, ticket }
+}
+
+fn Records.free_a_slot(edit self) -> Size? {
+  if @vacant_count > 0 {
+    @vacant_count -= 1
+    return @vacant[@vacant_count]
+  }
+
+  if @first == @next { return none }
+  oldest = @queue[@head]
+  @head = wrap(@head + 1, @queue.size)
+  @first += 1
+  oldest
+}
+
+pub fn Records.is_open(self, reservation: Reservation) -> Bool {
+  @slots.get(reservation.slot) is some(slot) and slot.status == :open(reservation.ticket)
+}
+
+pub fn Records.write(edit self, reservation: Reservation, bytes: [u8]) fails Closed {
+  if not @is_open(reservation) { fail Closed {} }
+  @slots[reservation.slot].record.extend(bytes)
+}
+
+// Makes the record readable, and returns its sequence number.
+pub fn Records.commit(edit self, reservation: Reservation) -> Size fails Closed {
+  if not @is_open(reservation) { fail Closed {} }
+  sequence = @next
+  @queue[wrap(@head + sequence - @first, @queue.size)] = reservation.slot
+  @slots[reservation.slot].status = :committed(sequence)
+  @next += 1
+  sequence
+}
+
+// Throws away a half-written record, and counts it as lost.
+pub fn Records.abandon(edit self, reservation: Reservation) fails Closed {
+  if not @is_open(reservation) { fail Closed {} }
+  @vacate(reservation.slot)
+}
+
+fn Records.vacate(edit self, index: Size) {
+  @slots[index].status = :vacant
+  @vacant[@vacant_count] = index
+  @vacant_count += 1
+  @lost += 1
+}
+
+pub fn Records.get(self, sequence: Size) -> read Record {
+  require @first <= sequence < @next
+
+  @slots[@queue[wrap(@head + sequence - @first, @queue.size)]].record
+}
+
+// Returns index % size, without the cost of a division, for an index below twice the size.
+fn wrap(index: Int, size: Size) -> Int {
+  if index < size { index } else { index - size }
+}
