@@ -1,0 +1,56 @@
+// One console's position in the log, down to the byte.
+//
+// It prints from its own copy of a record, so the record can be overwritten meanwhile. The copy
+// stays with the console and not with whoever is printing, so a line can change hands halfway.
+import ./buffer { Buffer }
+import ./line
+import ./records { Records }
+
+pub type Cursor {
+  line: Buffer,
+  sent: Size = 0,       // The bytes of line before this have gone out.
+  lost_seen: Size = 0,  // How many of the log's lost records this console has reported.
+
+  // The sequence number that the console expects next.
+  pub readonly position: Size = 0,
+  pub readonly missed: Size = 0,
+} where sent <= line.size
+
+pub fn Cursor.new(record_size: Size) -> Cursor {
+  Cursor { line: Buffer.new(line.max_size(record_size)) }
+}
+
+pub fn Cursor.has_backlog(self, records: Records) -> Bool {
+  @sent < @line.size or @position < records.next or @lost_seen < records.lost
+}
+
+// Returns the part of the current line that hasn't gone out.
+pub fn Cursor.unsent(self) -> [u8] { @line.bytes()[@sent..] }
+
+pub fn Cursor.advance(edit self, size: Size) {
+  require size <= @unsent().size
+
+  @sent += size
+}
+
+// Moves to the next line, if the current one has gone out. A report is loaded together with the
+// record after it, or else a flood could overwrite each record while its report was being printed.
+pub fn Cursor.refill(edit self, records: Records) {
+  require @position <= records.next, @lost_seen <= records.lost
+
+  if @sent < @line.size { return }
+  @sent = 0
+  @line.truncate(0)
+
+  sequence = max(@position, records.first)
+  missed = (sequence - @position) + (records.lost - @lost_seen)
+  @position = sequence
+  @lost_seen = records.lost
+  @missed += missed
+  if missed > 0 { line.add_report(edit @line, missed, @missed) }
+
+  if sequence < records.next {
+    line.add_record(edit @line, sequence, records.get(sequence))
+    @position += 1
+  }
+}
