@@ -17,6 +17,8 @@ pub type Duty {
   pub readonly next_ticket: Size = 0,
 }
 
+pub fn Duty.new() -> Duty { Duty {} }
+
 pub fn Duty.is_owner(self, ticket: Size) -> Bool {
   @owner is some(owner) and owner.ticket == ticket
 }
@@ -55,14 +57,13 @@ pub fn Duty.request(edit self, context: Context, allowance: Allowance) -> Size? 
   holder.ticket
 }
 
-// Charges the owner for as many of the wanted bytes as its allowance covers, and returns that size.
-pub fn Duty.begin_chunk(edit self, wanted: Size) -> Size {
+// Charges the owner for as many of the wanted bytes as its allowance covers.
+pub fn Duty.begin_chunk(edit self, wanted: Size) {
   require @owner is not none, @in_flight == 0, wanted >= 1
 
   edit owner = @owner else panic("the caller checked for an owner")
   @in_flight = min(wanted, owner.bytes_left)
   owner.bytes_left -= @in_flight
-  @in_flight
 }
 
 // Reaches a safe point. Returns how the owner's turn ended, or none if it goes on.

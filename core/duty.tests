@@ -5,7 +5,7 @@ fn Duty.enter(edit self, cpu: Size, urgency: Urgency) -> Size {
 }
 
 fn Duty.print(edit self, wanted: Size) -> Ending? {
-  _ = @begin_chunk(wanted)
+  @begin_chunk(wanted)
   @end_chunk(true)
 }
 
@@ -16,7 +16,8 @@ test "a spent turn passes to the waiter, and then to the background task" {
   expect duty.request(Context { cpu: 2, urgency: :task }, 10) is none
 
   expect duty.print(8) is none and duty.is_owner(first)
-  expect duty.begin_chunk(8) == 2
+  duty.begin_chunk(8)
+  expect duty.in_flight == 2
   expect duty.end_chunk(true) == :passed_to_waiter and duty.is_owner(second)
   expect duty.print(99) == :left_to_background and duty.owner is none
 }
@@ -25,7 +26,7 @@ test "the waiter is let go when there's nothing left to print" {
   var duty = Duty {}
   _ = duty.enter(0, :task)
   _ = duty.enter(1, :task)
-  _ = duty.begin_chunk(1)
+  duty.begin_chunk(1)
   expect duty.end_chunk(false) == :caught_up and duty.owner is none and duty.waiter is none
 }
 
@@ -34,7 +35,7 @@ test "only a more urgent context takes the console, and only at a safe point" {
   (cpu, is_mid_chunk) = (Size(each(0, 1)), each(false, true))
   var duty = Duty {}
   owner = duty.enter(0, Urgency.all[held])
-  if is_mid_chunk { _ = duty.begin_chunk(1) }
+  if is_mid_chunk { duty.begin_chunk(1) }
 
   ticket = duty.request(Context { cpu, urgency: Urgency.all[asking] }, 10)
   takes_over = asking > held and not is_mid_chunk
@@ -50,7 +51,7 @@ test "a waiter gives way to a more urgent context" {
   var duty = Duty {}
   _ = duty.enter(0, :task)
   waiter = duty.enter(1, :task)
-  if each(false, true) { _ = duty.begin_chunk(1) }
+  if each(false, true) { duty.begin_chunk(1) }
   _ = duty.enter(2, :emergency)
   expect not duty.is_waiter(waiter) and not duty.is_owner(waiter)
 }
