@@ -20,10 +20,15 @@ pub type Reservation = records.Reservation
 pub type Closed = records.Closed
 pub type Ending = duty.Ending
 
-pub type Refusal = full
+pub type Refusal = full | panicking
 
 Refusal is Shown {
-  fn text(self) -> Text { "every slot of the log is being written" }
+  fn text(self) -> Text {
+    match self {
+      :full => "every slot of the log is being written"
+      :panicking => "the log only takes the panic's messages"
+    }
+  }
 }
 
 // A context's claim on a console, as its owner or as the one that's waiting for it.
@@ -34,7 +39,7 @@ pub type Step = send | wait | over
 
 type Outlet { allowances: Allowances, cursor: Cursor, duty: Duty = Duty.new() }
 
-pub type KernelLog { records: Records, consoles: List<Outlet> }
+pub type KernelLog { records: Records, consoles: List<Outlet>, panic_cpu: Size? = none }
 
 // Allocates room for `capacity` records of up to `record_size` bytes each. There's a console for
 // each item of `consoles`, and they're numbered from 0.
@@ -47,8 +52,22 @@ pub fn KernelLog.new(capacity: Size, record_size: Size, consoles: [Allowances]) 
   }
 }
 
+pub fn KernelLog.is_panicking(self) -> Bool { @panic_cpu is not none }
+
+// A panic's context has to come from start_panic, since it has no allowance to limit it.
+pub fn KernelLog.is_valid_context(self, context: Context) -> Bool {
+  context.urgency != :panic or @panic_cpu == context.cpu
+}
+
+fn KernelLog.is_shut_out(self, context: Context) -> Bool {
+  @is_panicking() and context.urgency != :panic
+}
+
 // Opens an empty record, overwriting the oldest one if it has to. Commit it or abandon it.
-pub fn KernelLog.reserve(edit self) -> Reservation fails Refusal {
+pub fn KernelLog.reserve(edit self, context: Context) -> Reservation fails Refusal {
+  require @is_valid_context(context)
+
+  if @is_shut_out(context) { fail :panicking }
   @records.reserve() else fail :full
 }
 
@@ -68,8 +87,10 @@ pub fn KernelLog.abandon(edit self, reservation: Reservation) fails Closed {
 }
 
 // Reserves, writes and commits a record in one step.
-pub fn KernelLog.append(edit self, text: [u8]) -> ignorable Size fails Refusal {
-  reservation = @reserve()
+pub fn KernelLog.append(edit self, context: Context, text: [u8]) -> ignorable Size fails Refusal {
+  require @is_valid_context(context)
+
+  reservation = @reserve(context)
   {
     @write(reservation, text)
     @commit(reservation)
@@ -99,14 +120,14 @@ pub fn KernelLog.missed(self, console: Size) -> Size {
 pub fn KernelLog.needs_background(self, console: Size) -> Bool {
   require console < @console_count()
 
-  @consoles[console].duty.owner is none and @has_backlog(console)
+  not @is_panicking() and @consoles[console].duty.owner is none and @has_backlog(console)
 }
 
 // Asks to print on a console. Returns none if there's nothing to print, or others are seeing to it.
 pub fn KernelLog.request_turn(edit self, console: Size, context: Context) -> Turn? {
-  require console < @console_count()
+  require console < @console_count(), @is_valid_context(context)
 
-  if not @has_backlog(console) { return none }
+  if @is_shut_out(context) or not @has_backlog(console) { return none }
   edit outlet = @consoles[console]
   Turn { console, ticket: try outlet.duty.request(context, outlet.allowances.of(context.urgency)) }
 }
@@ -154,7 +175,7 @@ pub fn KernelLog.leave(edit self, turn: Turn) {
 
 // Takes a whole turn without waiting, for a caller that no other context can interrupt meanwhile.
 pub fn KernelLog.print(edit self, console: Size, context: Context, send: fn([u8])) {
-  require console < @console_count()
+  require console < @console_count(), @is_valid_context(context)
 
   turn = @request_turn(console, context) else return
   while @begin_chunk(turn, 1 << 56) is :send {
@@ -163,4 +184,27 @@ pub fn KernelLog.print(edit self, console: Size, context: Context, send: fn([u8]
   }
 
   @leave(turn)
+}
+
+// Shuts out every other context for good, and returns the one that the panic logs and prints with.
+// Half-written records are abandoned, and other turns end at their next safe point. A CPU may panic
+// again inside its own panic, but if another CPU panicked first, this returns none.
+pub fn KernelLog.start_panic(edit self, cpu: Size) -> Context? {
+  if @panic_cpu is some(first) and first != cpu { return none }
+  @panic_cpu = cpu
+  @records.abandon_all()
+  for edit outlet in @consoles { outlet.duty.recall() }
+  Context { cpu, urgency: :panic }
+}
+
+// A panic's last resort, for a console whose owner won't reach a safe point. Stop the other CPUs
+// first, since they could still be sending. A line that was cut off is printed again. Returns none
+// if there's nothing to print.
+pub fn KernelLog.seize(edit self, console: Size, context: Context) -> Turn? {
+  require console < @console_count(), context.urgency == :panic, @is_valid_context(context)
+
+  if not @has_backlog(console) { return none }
+  edit outlet = @consoles[console]
+  if outlet.duty.in_flight > 0 { outlet.cursor.restart_line() }
+  Turn { console, ticket: outlet.duty.seize(context, outlet.allowances.of(:panic)) }
 }

@@ -1,4 +1,5 @@
 const task = Context { cpu: 0, urgency: :task }
+const interrupt = Context { cpu: 0, urgency: :interrupt }
 const background = Context { cpu: 0, urgency: :background }
 
 fn KernelLog.printed(edit self, context: Context, console: Size = 0) -> Text {
@@ -18,7 +19,7 @@ fn KernelLog.start_sending(edit self, turn: Turn, max_size: Size) -> Text {
 
 test "a task prints its allowance, and the background task prints the rest" {
   var log = KernelLog.new(4, 32, [Allowances { task: 8 }, Allowances {}])
-  log.append("oil pressure low")
+  log.append(task, "oil pressure low")
   expect log.printed(task) == "#0 oil p" and log.needs_background(0)
   expect log.printed(task, console: 1) == "#0 oil pressure low\n" and not log.needs_background(1)
   expect log.printed(background) == "ressure low\n" and not log.needs_background(0)
@@ -26,10 +27,10 @@ test "a task prints its allowance, and the background task prints the rest" {
 
 test "an interrupt's record is printed while the task's is still half written" {
   var log = KernelLog.new(4, 32, [Allowances {}])
-  reservation = log.reserve()
+  reservation = log.reserve(task)
   log.write(reservation, "speed ")
-  log.append("tick")
-  expect log.printed(Context { cpu: 0, urgency: :interrupt }) == "#0 tick\n"
+  log.append(interrupt, "tick")
+  expect log.printed(interrupt) == "#0 tick\n"
   expect not log.has_backlog(0)
 
   log.write(reservation, "88")
@@ -39,11 +40,11 @@ test "an interrupt's record is printed while the task's is still half written" {
 
 test "an emergency waits for the chunk, and carries on from the same byte" {
   var log = KernelLog.new(4, 32, [Allowances {}])
-  log.append("routine")
+  log.append(task, "routine")
   owner = log.turn(0, :task)
   expect log.start_sending(owner, 5) == "#0 ro"
 
-  log.append("brakes")
+  log.append(task, "brakes")
   emergency = log.turn(1, :emergency)
   expect log.begin_chunk(emergency, 99) is :wait
   expect log.end_chunk(owner) == :taken_over
@@ -57,7 +58,7 @@ test "an emergency waits for the chunk, and carries on from the same byte" {
 
 test "print doesn't stay behind as a waiter" {
   var log = KernelLog.new(4, 32, [Allowances { task: 2 }])
-  log.append("line")
+  log.append(task, "line")
   owner = log.turn(1, :task)
   expect log.printed(task) == ""
   expect log.start_sending(owner, 99) == "#0"
@@ -66,8 +67,75 @@ test "print doesn't stay behind as a waiter" {
 
 test "refused and abandoned records are reported as missed" {
   var log = KernelLog.new(1, 32, [Allowances {}])
-  reservation = log.reserve()
-  expect log.append("no room") fails :full
+  reservation = log.reserve(task)
+  expect log.append(task, "no room") fails :full
   log.abandon(reservation)
   expect log.printed(task) == "** missed 2 records, 2 in all **\n" and log.missed(0) == 2
+}
+
+fn KernelLog.panic_on(edit self, cpu: Size, text: Str) -> Context {
+  context = @start_panic(cpu) else panic("no other CPU has panicked")
+  @append(context, text)
+  context
+}
+
+fn KernelLog.seize_and_print(edit self, context: Context) -> Text {
+  @leave(@seize(0, context) else panic("the panic has a line to print"))
+  @printed(context)
+}
+
+test "a panic finds room, reports the half-written records, and has no allowance" {
+  var log =
+    KernelLog.new(1, 32, [Allowances { background: 1, task: 1, interrupt: 1, emergency: 1 }])
+  reservation = log.reserve(task)
+  log.write(reservation, "half")
+  context = log.panic_on(0, "stack overflow")
+  expect log.commit(reservation) fails Closed {}
+  expect log.printed(context) == "** missed 1 record, 1 in all **\n#0 stack overflow\n"
+}
+
+test "a panic shuts out everyone else, including a second CPU that panics" {
+  var log = KernelLog.new(4, 32, [Allowances {}])
+  log.append(task, "before")
+  (owner, waiter) = (log.turn(1, :emergency), log.turn(2, :emergency))
+  context = log.panic_on(0, "stop")
+  expect log.begin_chunk(owner, 9) is :over and log.begin_chunk(waiter, 9) is :over
+  expect log.append(task, "after") fails :panicking
+  expect log.printed(task) == "" and not log.needs_background(0)
+  expect log.start_panic(1) is none
+  expect log.printed(context) == "#0 before\n#1 stop\n"
+}
+
+test "a panic takes over at the end of a chunk without repeating anything" {
+  var log = KernelLog.new(4, 32, [Allowances {}])
+  log.append(task, "before")
+  owner = log.turn(1, :task)
+  expect log.start_sending(owner, 5) == "#0 be"
+  context = log.panic_on(0, "stop")
+  log.end_chunk(owner)
+  expect log.begin_chunk(owner, 9) is :over
+  expect log.printed(context) == "fore\n#1 stop\n"
+}
+
+test "a panic seizes the console from a stuck owner, and repeats its line" {
+  var log = KernelLog.new(4, 32, [Allowances {}])
+  log.append(task, "before")
+  owner = log.turn(0, :task)
+  expect log.start_sending(owner, 5) == "#0 be"
+  context = log.panic_on(0, "stop")
+  expect log.printed(context) == ""
+
+  turn = log.seize(0, context) else panic("the panic has a line to print")
+  expect log.start_sending(turn, 99) == "\n** cut off by a panic, printing again **\n#0 before\n"
+  expect log.chunk(owner).is_empty() and log.end_chunk(owner) == :taken_over
+  expect log.end_chunk(turn) is none
+  expect log.start_sending(turn, 99) == "#1 stop\n"
+}
+
+test "a panic inside a panic still gets both messages out" {
+  var log = KernelLog.new(4, 32, [Allowances {}])
+  _ = log.panic_on(0, "first")
+  expect log.start_sending(log.turn(0, :panic), 4) == "#0 f"
+  expect log.seize_and_print(log.panic_on(0, "second"))
+    == "\n** cut off by a panic, printing again **\n#0 first\n#1 second\n"
 }

@@ -91,3 +91,22 @@ pub fn Duty.leave(edit self, ticket: Size) {
 
   if @is_owner(ticket) { @owner = @waiter.take() } else if @is_waiter(ticket) { @waiter = none }
 }
+
+// Ends every turn at its next safe point, for a panic.
+pub fn Duty.recall(edit self) {
+  @waiter = none
+  if @in_flight == 0 { @owner = none }
+  if edit @owner is some(owner) { owner.bytes_left = 0 }
+}
+
+// Gives a panic the console even if a chunk is in flight, and returns its ticket.
+pub fn Duty.seize(edit self, context: Context, allowance: Allowance) -> Size {
+  require context.urgency == :panic
+
+  ticket = @next_ticket
+  @next_ticket += 1
+  @owner = Holder { ticket, context, bytes_left: allowance }
+  @waiter = none
+  @in_flight = 0
+  ticket
+}

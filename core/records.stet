@@ -111,6 +111,12 @@ pub fn Records.abandon(edit self, reservation: Reservation) fails Closed {
   @vacate(reservation.slot)
 }
 
+pub fn Records.abandon_all(edit self) {
+  for index in 0..@slots.size {
+    if @slots[index].status is :open(_) { @vacate(index) }
+  }
+}
+
 fn Records.vacate(edit self, index: Size) {
   @slots[index].status = :vacant
   @vacant[@vacant_count] = index
