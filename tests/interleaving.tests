@@ -1,0 +1,196 @@
+// Several contexts take their steps in a random order, through the public calls alone. Any of them
+// may stall at any step. The rules are checked against what the devices were given.
+import anylog { Allowances, Context, KernelLog, Reservation, Turn, Urgency }
+import random
+
+const allowances = Allowances { background: 40, task: 11, interrupt: 3, emergency: 25 }
+const limits = [40, 11, 3, 25]  // These are in order of urgency.
+const console_count = 2
+
+type Printer { turn: Turn, console: Size, sent: Int = 0, is_sending: Bool = false }
+type Actor { context: Context, draft: (Reservation, Text)? = none, printer: Printer? = none }
+
+type World {
+  log: KernelLog,
+  actors: List<Actor>,
+  devices: List<List<u8>> = List.filled(console_count, List<u8>()),
+  committed: List<Text> = [],
+  attempts: Int = 0,
+}
+
+fn World.new(capacity: Size) -> World {
+  var actors = List<Actor>()
+  for cpu in 0..3 {
+    for urgency in [Urgency.background, :task, :task, :interrupt, :emergency] {
+      actors.push(Actor { context: Context { cpu, urgency } })
+    }
+  }
+
+  World { log: KernelLog.new(capacity, 32, List.filled(console_count, allowances)), actors }
+}
+
+fn World.step_writer(edit self, who: Int, gives_up: Bool) {
+  edit actor = @actors[who]
+  if actor.draft.take() is some((reservation, text)) {
+    if gives_up { return @log.abandon(reservation) }
+    @log.write(reservation, " whole")
+    expect @log.commit(reservation) == @committed.size
+    @committed.push("{text} whole")
+    return
+  }
+
+  @attempts += 1
+  reservation = @log.reserve(actor.context) catch :full { return }
+  @log.write(reservation, "m{@attempts}")
+  actor.draft = (reservation, "m{@attempts}")
+}
+
+// Finds the owner by asking a copy of the log who would be allowed to send.
+fn World.owner(self, console: Size) -> Int? {
+  owners = List.filled_by(@actors.size, who => who).filter(who => {
+    printer = @actors[who].printer else return false
+    if printer.console != console { return false }
+    var probe = copy @log
+    printer.is_sending or probe.begin_chunk(printer.turn, 1) is :send
+  })
+
+  expect owners.size <= 1
+  owners.first().map(who => who)
+}
+
+fn World.request(edit self, who: Int, console: Size) {
+  context = @actors[who].context
+  before = @owner(console)
+  turn = @log.request_turn(console, context)
+  @actors[who].printer = turn.map(granted => Printer { turn: granted, console })
+
+  holder = before else {
+    expect (@owner(console) == who) == @log.has_backlog(console)
+    return
+  }
+
+  owner = @actors[holder]
+  is_safe = owner.printer?.is_sending == false
+  takes_over = is_safe and Int(context.urgency) > Int(owner.context.urgency)
+  expect @owner(console) == if takes_over { who } else { holder }
+  if not takes_over and context.cpu == owner.context.cpu { expect turn is none }
+}
+
+fn World.step_printer(edit self, who: Int, max_size: Size, gives_up: Bool) {
+  edit actor = @actors[who]
+  edit printer = actor.printer else return
+  if printer.is_sending {
+    printer.is_sending = false
+    if @log.end_chunk(printer.turn) is not none {
+      expect @log.begin_chunk(printer.turn, 1) is :over
+    }
+
+    return
+  }
+
+  if gives_up { @log.leave(printer.turn) }
+  match @log.begin_chunk(printer.turn, max_size) {
+    :wait => {}
+    :over => actor.printer = none
+    :send => {
+      chunk = @log.chunk(printer.turn)
+      @devices[printer.console].extend(chunk)
+      printer.sent += chunk.size
+      printer.is_sending = true
+      expect 1 <= chunk.size <= max_size and printer.sent <= limits[Int(actor.context.urgency)]
+    }
+  }
+}
+
+fn World.shuffle(edit self, seed: u64, steps: Int) {
+  var rng = random.new(seed)
+  writing_odds = 2 + rng.below(20)
+  for _ in 0..steps {
+    who = rng.below(@actors.size)
+    if rng.below(writing_odds) == 0 {
+      @step_writer(who, rng.below(8) == 0)
+    } else if @actors[who].printer is none {
+      @request(who, rng.below(console_count))
+    } else {
+      @step_printer(who, 1 + rng.below(12), rng.below(8) == 0)
+    }
+  }
+}
+
+// Every line is a whole record or a report, and together they account for every attempt to log.
+fn World.expect_exact_output(self, console: Size, output: Str) {
+  var next = 0, printed = 0, missed = 0
+  expect output.is_empty() or output.ends_with("\n")
+  for line in output.lines() {
+    words = line.words().list()
+    if words[0] == "**" {
+      count = words[2].to_int() else panic("a report has a count")
+      missed += count
+      expect count > 0 and words[4] == "{missed}"
+    } else {
+      sequence = words[0][1..].to_int() else panic("a record has a number")
+      expect sequence >= next and line == "#{sequence} {@committed[sequence]}"
+      expect missed >= sequence - printed  // A gap is reported before the record after it.
+      next = sequence + 1
+      printed += 1
+    }
+  }
+
+  expect printed + missed == @attempts and missed == @log.missed(console)
+}
+
+type Capacity = Int where 1 <= it <= 24
+
+test "the rules hold however the contexts are interleaved" (seed: u64, capacity: Capacity) {
+  var world = World.new(capacity)
+  world.shuffle(seed, 600)
+
+  for who in 0..world.actors.size {
+    if world.actors[who].draft is not none { world.step_writer(who, false) }
+    while world.actors[who].printer is not none { world.step_printer(who, 1, true) }
+  }
+
+  for console in 0..console_count {
+    while world.log.needs_background(console) {
+      world.log.print(console, Context { cpu: 0, urgency: :background }, bytes => {
+        world.devices[console].extend(bytes)
+      })
+    }
+
+    world.expect_exact_output(console, world.devices[console].utf8_lossy())
+  }
+}
+
+// Drops the part of a line that went out before a panic printed all of it again.
+fn without_repeats(output: Str) -> Text {
+  (before, repeated) = output.cut_text("\n** cut off by a panic, printing again **\n")
+  after = repeated else return before
+  for start in 0..before.size {
+    is_line_start = start == 0 or before[start - 1] == '\n'
+    if is_line_start and after.starts_with(before[start..]) { return before[..start] + after }
+  }
+
+  panic("the line that was cut off wasn't printed again")
+}
+
+test "a panic at any moment reaches every console" (seed: u64, capacity: Capacity, steps: u8) {
+  var world = World.new(capacity)
+  world.shuffle(seed, steps)
+
+  context = world.log.start_panic(0) else panic("this is the first panic")
+  world.log.append(context, "halt")
+  world.attempts += 1
+  world.committed.push("halt")
+
+  for console in 0..console_count {
+    turn = world.log.seize(console, context) else panic("the panic has a line to print")
+    while world.log.begin_chunk(turn, 7) is :send {
+      world.devices[console].extend(world.log.chunk(turn))
+      world.log.end_chunk(turn)
+    }
+
+    output = without_repeats(world.devices[console].utf8_lossy())
+    expect output.ends_with(" halt\n")
+    world.expect_exact_output(console, output)
+  }
+}
