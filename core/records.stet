@@ -23,7 +23,8 @@ pub fn Record.bytes(self) -> [u8] { @text.bytes() }
 fn Record.extend(edit self, bytes: [u8]) {
   if @is_truncated { return }
   @is_truncated = bytes.size > @text.room()
-  @text.extend(if @is_truncated { bytes[..@text.room()].trim_partial_char() } else { bytes })
+  @text.extend(bytes.first_items(@text.room()))
+  if @is_truncated { @text.truncate(@text.bytes().trim_partial_char().size) }
 }
 
 type Status = vacant | open(Size) | committed(Size)  // These hold a ticket and a sequence number.

@@ -56,6 +56,14 @@ test "text that doesn't fit is cut between characters, and nothing follows the c
   expect records.texts() == ["full"] and not records.get(2).is_truncated
 }
 
+test "a character that came in two writes isn't cut in half either" {
+  var records = Records.new(1, 4)
+  reservation = records.open("100")
+  for byte in "°".bytes { records.write(reservation, [byte]) }
+  _ = records.commit(reservation)
+  expect records.texts() == ["100"]
+}
+
 type Capacity = Int where 1 <= it <= 4
 type Writer = Int where 0 <= it < 5
 type Step = write(Writer) | commit(Writer) | abandon(Writer)
