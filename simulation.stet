@@ -1,0 +1,34 @@
+// Runs tasks and nested interrupts on a simulated computer with slow consoles, and shows what was
+// printed and how long each of them was delayed. The same scenario always gives the same run.
+
+pub module
+
+import ./anylog
+import ./simulator/machine
+import ./simulator/outcome
+import ./simulator/scenario as scenarios
+
+pub type Urgency = anylog.Urgency
+pub type Allowance = anylog.Allowance
+pub type Allowances = anylog.Allowances
+pub type Ending = anylog.Ending
+
+pub type Span = scenarios.Span
+pub type Count = scenarios.Count
+pub type Action = scenarios.Action
+pub type Job = scenarios.Job
+pub type Device = scenarios.Device
+pub type Scenario = scenarios.Scenario
+pub type NoSuchCpu = scenarios.NoSuchCpu
+
+pub type Line = outcome.Line
+pub type TurnTaken = outcome.TurnTaken
+pub type Output = outcome.Output
+pub type Delay = outcome.Delay
+pub type Run = outcome.Run
+
+// Runs until every job has ended and every console has caught up.
+pub fn run(scenario: Scenario) -> Run fails NoSuchCpu {
+  scenario.validate()
+  machine.run(scenario) catch e { panic("the simulator misused the log: {e}") }
+}

@@ -1,0 +1,82 @@
+const serial = Device {
+  name: "serial",
+  byte_time: 1ms,
+  allowances: Allowances { background: 100, task: 8, interrupt: 4, emergency: 40 },
+}
+
+fn on_two_cpus(jobs: [Job]) -> Scenario {
+  Scenario { cpus: 2, store_time: 1ms, consoles: [serial], jobs: copy jobs }
+}
+
+fn texts(output: Output) -> List<Text> { output.lines.map(line => line.text) }
+
+fn turns(output: Output) -> List<(Text, Int, Ending)> {
+  output.turns.map(turn => (turn.name, Int(turn.bytes), turn.ending))
+}
+
+test "duty passes from a task to a waiting one, and then to the background task" {
+  outcome = run(on_two_cpus([
+    Job { name: "a", actions: [:log("first line")] },
+    Job { name: "b", cpu: 1, start: 2ms, actions: [:log("second line")] },
+  ]))
+
+  expect outcome.consoles[0].lines
+    == [Line { time: 15ms, text: "#0 first line" }, Line { time: 30ms, text: "#1 second line" }]
+  expect turns(outcome.consoles[0])
+    == [("a", 8, :passed_to_waiter), ("b", 8, :left_to_background), ("background", 13, :caught_up)]
+  expect outcome.delays == [
+    Delay { name: "a", storing: 1ms, printing: 8ms, total: 9ms, worst: 9ms },
+    Delay { name: "b", storing: 1ms, waiting: 6ms, printing: 8ms, total: 15ms, worst: 15ms },
+  ]
+  expect outcome.elapsed == 30ms
+}
+
+test "a waiter leaves when its patience runs out" {
+  jobs = [
+    Job { name: "a", actions: [:log("first line")] },
+    Job { name: "b", cpu: 1, start: 2ms, actions: [:log("second line")] },
+  ]
+
+  outcome = run(Scenario { ..on_two_cpus(jobs), patience: 2500us })
+  expect outcome.delays[1].waiting == 2500us and outcome.delays[1].printing == 0s
+  expect texts(outcome.consoles[0]) == ["#0 first line", "#1 second line"]
+}
+
+test "a task that never logs is only held up by the background task's current chunk" {
+  outcome = run(on_two_cpus([
+    Job { name: "a", cpu: 1, actions: [:log("a line that takes a long time to print")] },
+    Job { name: "quiet", start: 10ms, actions: [:work(5ms), :sleep(2ms), :work(5ms)] },
+  ]))
+
+  expect outcome.delays[1] == Delay { name: "quiet", total: 5ms, worst: 3ms }
+  expect outcome.delays[1].held_up() == 5ms
+}
+
+test "a slow console misses records that a fast one prints" {
+  fast = Device { name: "fast", byte_time: 1us }
+  jobs = [Job { name: "a", actions: List.filled_by(6, n => Action.log("message {n}")) }]
+  outcome = run(Scenario { capacity: 1, consoles: [fast, serial], jobs })
+  expect outcome.consoles[0].lines.size == 6 and outcome.consoles[0].missed == 0
+  expect outcome.consoles[1].missed == 2
+  expect texts(outcome.consoles[1]) == [
+    "#0 message 0",
+    "#1 message 1",
+    "** missed 1 record, 1 in all **",
+    "#3 message 3",
+    "** missed 1 record, 2 in all **",
+    "#5 message 5",
+  ]
+}
+
+test "a scenario may be empty, but can't name a CPU that it lacks" {
+  expect run(Scenario { consoles: [], jobs: [] }) == Run { consoles: [], delays: [], elapsed: 0s }
+  expect run(on_two_cpus([Job { name: "a", cpu: 2, actions: [] }])) fails NoSuchCpu {
+    name: "a",
+    cpu: 2,
+  }
+
+  expect run(Scenario {
+    consoles: [Device { ..serial, background_cpu: 1 }],
+    jobs: [],
+  }) fails NoSuchCpu { name: "serial", cpu: 1 }
+}

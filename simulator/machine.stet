@@ -1,0 +1,269 @@
+// Runs a scenario against the real log, jumping from one event to the next.
+import ../anylog { Context, KernelLog, Reservation, Turn }
+import ./cpu { Cpu }
+import ./outcome { Delay, Line, Output, Run, TurnTaken }
+import ./scenario { Action, Scenario }
+
+const background_rank = 0
+const task_rank = 1
+
+// A context's dealings with one console. Its turn enters the trace with its first chunk.
+type Visit { console: Size, turn: Turn, deadline: Duration, trace_index: Size? = none }
+
+// What a context does next, once it's no longer busy.
+type Phase =
+  | acting
+  | storing(Reservation, Text)
+  | requesting(Size)
+  | in_turn(Visit)
+  | sending(Visit, Size)
+
+// A job, or a console's background task.
+type Runner {
+  context: Context,
+  rank: Int,
+  delay: Delay,
+  actions: List<Action> = [],
+  next_action: Size = 0,
+  phase: Phase = :acting,
+  busy_for: Duration = 0s,
+  woke_at: Duration? = none,  // Its CPU's logging_time when it woke, or none while it's asleep.
+}
+
+type Screen { output: Output, partial_line: List<u8> = [] }
+
+type Machine {
+  scenario: Scenario,
+  log: KernelLog,
+  cpus: List<Cpu>,
+  runners: List<Runner>,  // The jobs come first, and then the background tasks.
+  screens: List<Screen>,
+  alarms: Heap<(Duration, Size)> = Heap(),
+  now: Duration = 0s,
+}
+
+pub fn run(scenario: Scenario) -> Run {
+  var machine = Machine.new(scenario)
+  for id, job in scenario.jobs { machine.set_alarm(id, job.start) }
+  loop {
+    while machine.step_each_cpu() {}
+    machine.pass_time(machine.time_to_next_event() else break)
+  }
+
+  Run {
+    consoles: List.filled_by(scenario.consoles.size, console => {
+      Output { ..machine.screens[console].output, missed: machine.log.missed(console) }
+    }),
+    delays: machine.runners[..scenario.jobs.size].map(runner => runner.delay),
+    elapsed: machine.now,
+  }
+}
+
+fn Machine.new(scenario: Scenario) -> Machine {
+  jobs = scenario.jobs.map(job => Runner {
+    context: Context { cpu: job.cpu, urgency: :task },
+    rank: task_rank,
+    delay: Delay { name: job.name },
+    actions: job.actions,
+  })
+
+  background_tasks = scenario.consoles.map(device => Runner {
+    context: Context { cpu: device.background_cpu, urgency: :background },
+    rank: background_rank,
+    delay: Delay { name: "background" },
+  })
+
+  allowances = scenario.consoles.map(device => device.allowances)
+  Machine {
+    scenario,
+    log: KernelLog.new(scenario.capacity, scenario.record_size, allowances),
+    cpus: List.filled(scenario.cpus, Cpu.new()),
+    runners: jobs + background_tasks,
+    screens: scenario.consoles.map(device => Screen { output: Output { name: device.name } }),
+  }
+}
+
+// Time and scheduling
+
+fn Machine.set_alarm(edit self, id: Size, after: Duration) {
+  @alarms.push((@now + after, id), (a, b) => a < b)
+}
+
+fn Machine.wake(edit self, id: Size) {
+  edit runner = @runners[id]
+  edit cpu = @cpus[runner.context.cpu]
+  runner.woke_at = cpu.logging_time
+  cpu.make_ready(id, runner.rank)
+}
+
+// Takes the running context off its CPU, and charges it for the logging since it woke.
+fn Machine.suspend(edit self, id: Size) {
+  edit runner = @runners[id]
+  edit cpu = @cpus[runner.context.cpu]
+  lost = cpu.logging_time - (runner.woke_at.take() else panic("a running context is awake"))
+  runner.delay.total += lost
+  runner.delay.worst = max(runner.delay.worst, lost)
+  cpu.finish_running()
+}
+
+// Lets each CPU take a step that needs no time to pass, and says whether any did.
+fn Machine.step_each_cpu(edit self) -> Bool {
+  while @alarms.peek() is some((time, id)) and time <= @now {
+    @wake(id)
+    @alarms.pop((a, b) => a < b)
+  }
+
+  var has_stepped = false
+  for cpu in 0..@cpus.size {
+    if not @is_mid_chunk(cpu) { @cpus[cpu].dispatch() }
+    id = @cpus[cpu].running() else continue
+    if @runners[id].busy_for == 0s and @step(id) { has_stepped = true }
+  }
+
+  has_stepped
+}
+
+fn Machine.is_mid_chunk(self, cpu: Size) -> Bool {
+  @cpus[cpu].running() is some(id) and @runners[id].phase is :sending(_, _)
+}
+
+fn Machine.time_to_next_event(self) -> Duration? {
+  var soonest = @alarms.peek().map(((time, _)) => time - @now)
+  for cpu in @cpus {
+    runner = @runners[cpu.running() else continue]
+    span = if runner.phase is :in_turn(visit) { visit.deadline - @now } else { runner.busy_for }
+    soonest = min(soonest else span, span)
+  }
+
+  soonest
+}
+
+fn Machine.pass_time(edit self, span: Duration) {
+  @now += span
+  for edit cpu in @cpus {
+    edit runner = @runners[cpu.running() else continue]
+    if runner.phase is not :in_turn(_) { runner.busy_for -= span }
+    match runner.phase {
+      :acting => continue
+      :storing(_, _) => runner.delay.storing += span
+      :requesting(_) | :in_turn(_) => runner.delay.waiting += span
+      :sending(_, _) => runner.delay.printing += span
+    }
+
+    cpu.logging_time += span
+  }
+}
+
+// What a context does
+
+// Returns false if the context is waiting for a console.
+fn Machine.step(edit self, id: Size) -> Bool {
+  match @runners[id].phase {
+    :acting => @begin_action(id)
+    :storing(reservation, text) => @finish_record(id, reservation, text)
+    :requesting(console) => @request_turn(id, console)
+    :in_turn(visit) => return @begin_chunk(id, visit)
+    :sending(visit, at) => @finish_byte(id, visit, at)
+  }
+
+  true
+}
+
+fn Machine.enter(edit self, id: Size, take phase: Phase, busy_for: Duration = 0s) {
+  @runners[id].phase = phase
+  @runners[id].busy_for = busy_for
+}
+
+fn Machine.begin_action(edit self, id: Size) {
+  action = @runners[id].actions.get(@runners[id].next_action) else return @suspend(id)
+  @runners[id].next_action += 1
+  match action {
+    :work(span) => @enter(id, :acting, span)
+    :sleep(span) => {
+      @suspend(id)
+      @set_alarm(id, span)
+    }
+    :log(text) => @begin_record(id, text)
+  }
+}
+
+// Writes half of the text, so that whoever runs meanwhile meets a half-written record.
+fn Machine.begin_record(edit self, id: Size, text: Str) {
+  reservation = @log.reserve(@runners[id].context) catch :full {
+    return @enter(id, :requesting(0))  // The consoles have a missed record to report.
+  }
+
+  @log.write(reservation, text.bytes[..text.size / 2])
+  @enter(id, :storing(reservation, text), @scenario.store_time)
+}
+
+fn Machine.finish_record(edit self, id: Size, reservation: Reservation, text: Str) {
+  @log.write(reservation, text.bytes[text.size / 2..])
+  @log.commit(reservation)
+  @enter(id, :requesting(0))
+}
+
+fn Machine.request_turn(edit self, id: Size, console: Size) {
+  if console == @screens.size { return @enter(id, :acting) }
+  turn = @log.request_turn(console, @runners[id].context) else return @end_visit(id, console)
+  @enter(id, :in_turn(Visit { console, turn, deadline: @now + @scenario.patience }))
+}
+
+fn Machine.begin_chunk(edit self, id: Size, visit: Visit) -> Bool {
+  match @log.begin_chunk(visit.turn, @scenario.consoles[visit.console].chunk_size) {
+    :send => {
+      traced = Visit {
+        ..visit,
+        trace_index: visit.trace_index else { @trace_turn(id, visit.console) },
+      }
+
+      @enter(id, :sending(traced, 0), @scenario.consoles[visit.console].byte_time)
+    }
+    :wait if @now < visit.deadline => return false
+    :wait | :over => {
+      @log.leave(visit.turn)
+      @end_visit(id, visit.console)
+    }
+  }
+
+  true
+}
+
+// A turn that's taken while its owner isn't running never ends a chunk to learn of it, so the trace
+// starts with that ending.
+fn Machine.trace_turn(edit self, id: Size, console: Size) -> Size {
+  runner = @runners[id]
+  edit turns = @screens[console].output.turns
+  (name, urgency) = (runner.delay.name, runner.context.urgency)
+  turns.push(TurnTaken { time: @now, name, urgency, bytes: 0, ending: :taken_over })
+  turns.size - 1
+}
+
+fn Machine.finish_byte(edit self, id: Size, visit: Visit, at: Size) {
+  edit screen = @screens[visit.console]
+  screen.receive(@log.chunk(visit.turn)[at], @now)
+  edit trace = screen.output.turns[visit.trace_index else panic("a turn that sends is traced")]
+  trace.bytes += 1
+  if at + 1 < @log.chunk(visit.turn).size {
+    return @enter(id, :sending(visit, at + 1), @scenario.consoles[visit.console].byte_time)
+  }
+
+  trace.ending = @log.end_chunk(visit.turn) else return @enter(id, :in_turn(visit))
+  @end_visit(id, visit.console)
+}
+
+fn Screen.receive(edit self, byte: u8, time: Duration) {
+  if byte != '\n' { return @partial_line.push(byte) }
+  @output.lines.push(Line { time, text: @partial_line.utf8_lossy() })
+  @partial_line.clear()
+}
+
+// A logger goes on to the next console, and a background task goes to the back of its CPU's queue.
+fn Machine.end_visit(edit self, id: Size, console: Size) {
+  background = @scenario.jobs.size + console
+  if id == background { @suspend(id) } else { @enter(id, :requesting(console + 1)) }
+  if @log.needs_background(console) and @runners[background].woke_at is none {
+    @enter(background, :requesting(console))
+    @wake(background)
+  }
+}

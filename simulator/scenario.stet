@@ -1,0 +1,48 @@
+// What a simulated computer has, and what runs on it.
+import ../anylog { Allowances }
+
+pub type Span = Duration where it >= 0s
+pub type Count = Size where it >= 1
+
+pub type Action = work(Span) | sleep(Span) | log(Text)
+
+// A task keeps its CPU until it sleeps or ends. Tasks that are ready take it in order of arrival.
+pub data Job { name: Text, cpu: Size = 0, start: Span = 0s, actions: List<Action> }
+
+// A console, with a background task of its own that runs when its CPU has nothing else to do.
+pub data Device {
+  name: Text,
+  byte_time: Span,
+  chunk_size: Count = 4,
+  allowances: Allowances = Allowances {},
+  background_cpu: Size = 0,
+}
+
+pub data Scenario {
+  cpus: Count = 1,
+  capacity: Count = 64,
+  record_size: Size = 120,
+  store_time: Span = 5us,  // How long a record stays half written.
+  patience: Span = 100ms,  // How long a context waits for a console before it leaves.
+  consoles: List<Device>,
+  jobs: List<Job>,
+}
+
+pub data NoSuchCpu { name: Text, cpu: Size }
+
+NoSuchCpu is Shown {
+  fn text(self) -> Text {
+    "{@name} runs on CPU {@cpu}, which the scenario doesn't have"
+  }
+}
+
+pub fn Scenario.validate(self) fails NoSuchCpu {
+  for job in @jobs {
+    if job.cpu >= @cpus { fail NoSuchCpu { name: job.name, cpu: job.cpu } }
+  }
+
+  for device in @consoles {
+    cpu = device.background_cpu
+    if cpu >= @cpus { fail NoSuchCpu { name: device.name, cpu } }
+  }
+}
