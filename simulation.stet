@@ -16,6 +16,7 @@ pub type Ending = anylog.Ending
 pub type Span = scenarios.Span
 pub type Count = scenarios.Count
 pub type Action = scenarios.Action
+pub type Kind = scenarios.Kind
 pub type Job = scenarios.Job
 pub type Device = scenarios.Device
 pub type Scenario = scenarios.Scenario

@@ -80,3 +80,49 @@ test "a scenario may be empty, but can't name a CPU that it lacks" {
     jobs: [],
   }) fails NoSuchCpu { name: "serial", cpu: 1 }
 }
+
+test "nested interrupts log while the records below them are half written" {
+  jobs = [
+    Job { name: "task", actions: [:log("outer")] },
+    Job { name: "low", kind: :interrupt(1), start: 500us, actions: [:log("middle")] },
+    Job { name: "high", kind: :interrupt(2), start: 700us, actions: [:log("inner")] },
+    Job { name: "late", kind: :interrupt(1), start: 800us, actions: [:log("not nested")] },
+  ]
+
+  expect texts(run(on_two_cpus(jobs)).consoles[0])
+    == ["#0 inner", "#1 middle", "#2 not nested", "#3 outer"]
+
+  // With two slots, the third writer finds both of them taken.
+  expect run(Scenario { ..on_two_cpus(jobs[..3]), capacity: 2 }).consoles[0].missed == 1
+}
+
+test "an emergency takes over at the end of a chunk, on its own CPU or another" {
+  cpu = Size(each(0, 1))
+  outcome = run(on_two_cpus([
+    Job { name: "task", actions: [:log("routine")] },
+    Job { name: "brakes", kind: :interrupt(1), cpu, start: 2ms, actions: [:emergency("no air")] },
+  ]))
+
+  expect turns(outcome.consoles[0]) == [("task", 4, :taken_over), ("brakes", 17, :caught_up)]
+  expect texts(outcome.consoles[0]) == ["#0 routine", "#1 no air"]
+}
+
+test "an NMI that lands inside a chunk neither takes the console nor waits for it" {
+  outcome = run(on_two_cpus([
+    Job { name: "task", actions: [:log("routine")] },
+    Job { name: "watchdog", kind: :nmi, start: 2ms, actions: [:emergency("late")] },
+  ]))
+
+  expect outcome.delays[1] == Delay { name: "watchdog", storing: 1ms, total: 1ms, worst: 1ms }
+  expect texts(outcome.consoles[0]) == ["#0 routine", "#1 late"]
+}
+
+test "a task doesn't wait behind an emergency" {
+  outcome = run(on_two_cpus([
+    Job { name: "brakes", actions: [:emergency("no air")] },
+    Job { name: "task", cpu: 1, start: 2ms, actions: [:log("routine")] },
+  ]))
+
+  expect turns(outcome.consoles[0]) == [("brakes", 21, :caught_up)]
+  expect outcome.delays[1].total == 1ms
+}

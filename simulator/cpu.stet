@@ -1,4 +1,16 @@
 // Decides which context runs on one CPU.
+import ./scenario { Kind }
+
+pub const background_rank = 0
+const nmi_rank = 258
+
+pub fn rank_of(kind: Kind) -> Int {
+  match kind {
+    :task => 1
+    :interrupt(level) => 2 + Int(level)
+    :nmi => nmi_rank
+  }
+}
 
 data Entry { id: Size, rank: Int, arrival: Int }
 
@@ -21,8 +33,9 @@ pub fn Cpu.make_ready(edit self, id: Size, rank: Int) {
 }
 
 // Starts the best of the ready contexts, if it outranks the one that's running.
-pub fn Cpu.dispatch(edit self) {
+pub fn Cpu.dispatch(edit self, is_masked: Bool) {
   best = @ready.peek() else return
+  if is_masked and best.rank < nmi_rank { return }
   if @nested.last() is some(current) and current.rank >= best.rank { return }
   @nested.push(best)
   @ready.pop(goes_first)

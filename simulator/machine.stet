@@ -1,11 +1,8 @@
 // Runs a scenario against the real log, jumping from one event to the next.
-import ../anylog { Context, KernelLog, Reservation, Turn }
-import ./cpu { Cpu }
+import ../anylog { Context, KernelLog, Reservation, Turn, Urgency }
+import ./cpu { Cpu, background_rank, rank_of }
 import ./outcome { Delay, Line, Output, Run, TurnTaken }
-import ./scenario { Action, Scenario }
-
-const background_rank = 0
-const task_rank = 1
+import ./scenario { Action, Scenario, urgency_of }
 
 // A context's dealings with one console. Its turn enters the trace with its first chunk.
 type Visit { console: Size, turn: Turn, deadline: Duration, trace_index: Size? = none }
@@ -20,7 +17,7 @@ type Phase =
 
 // A job, or a console's background task.
 type Runner {
-  context: Context,
+  context: Context,  // Its urgency is that of its latest message.
   rank: Int,
   delay: Delay,
   actions: List<Action> = [],
@@ -61,8 +58,8 @@ pub fn run(scenario: Scenario) -> Run {
 
 fn Machine.new(scenario: Scenario) -> Machine {
   jobs = scenario.jobs.map(job => Runner {
-    context: Context { cpu: job.cpu, urgency: :task },
-    rank: task_rank,
+    context: Context { cpu: job.cpu, urgency: urgency_of(job.kind) },
+    rank: rank_of(job.kind),
     delay: Delay { name: job.name },
     actions: job.actions,
   })
@@ -115,7 +112,7 @@ fn Machine.step_each_cpu(edit self) -> Bool {
 
   var has_stepped = false
   for cpu in 0..@cpus.size {
-    if not @is_mid_chunk(cpu) { @cpus[cpu].dispatch() }
+    @cpus[cpu].dispatch(@is_mid_chunk(cpu))
     id = @cpus[cpu].running() else continue
     if @runners[id].busy_for == 0s and @step(id) { has_stepped = true }
   }
@@ -183,12 +180,14 @@ fn Machine.begin_action(edit self, id: Size) {
       @suspend(id)
       @set_alarm(id, span)
     }
-    :log(text) => @begin_record(id, text)
+    :log(text) => @begin_record(id, urgency_of(@scenario.jobs[id].kind), text)
+    :emergency(text) => @begin_record(id, :emergency, text)
   }
 }
 
 // Writes half of the text, so that whoever runs meanwhile meets a half-written record.
-fn Machine.begin_record(edit self, id: Size, text: Str) {
+fn Machine.begin_record(edit self, id: Size, urgency: Urgency, text: Str) {
+  @runners[id].context.urgency = urgency
   reservation = @log.reserve(@runners[id].context) catch :full {
     return @enter(id, :requesting(0))  // The consoles have a missed record to report.
   }

@@ -1,13 +1,28 @@
 // What a simulated computer has, and what runs on it.
-import ../anylog { Allowances }
+import ../anylog { Allowances, Urgency }
 
 pub type Span = Duration where it >= 0s
 pub type Count = Size where it >= 1
 
-pub type Action = work(Span) | sleep(Span) | log(Text)
+// When an interrupt sleeps, its handler returns, and it fires again after that time.
+pub type Action = work(Span) | sleep(Span) | log(Text) | emergency(Text)
 
-// A task keeps its CPU until it sleeps or ends. Tasks that are ready take it in order of arrival.
-pub data Job { name: Text, cpu: Size = 0, start: Span = 0s, actions: List<Action> }
+// A task keeps its CPU from other tasks until it sleeps or ends. An interrupt preempts tasks and
+// interrupts of a lower level, but is masked while its CPU sends a chunk. An NMI can't be masked.
+pub type Kind = task | interrupt(u8) | nmi
+
+pub table urgency_of(kind: Kind) -> Urgency {
+  :task                 => :task
+  :interrupt(_) or :nmi => :interrupt
+}
+
+pub data Job {
+  name: Text,
+  kind: Kind = :task,
+  cpu: Size = 0,
+  start: Span = 0s,
+  actions: List<Action>,
+}
 
 // A console, with a background task of its own that runs when its CPU has nothing else to do.
 pub data Device {
