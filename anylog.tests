@@ -112,7 +112,7 @@ test "a panic takes over at the end of a chunk without repeating anything" {
   owner = log.turn(1, :task)
   expect log.start_sending(owner, 5) == "#0 be"
   context = log.panic_on(0, "stop")
-  log.end_chunk(owner)
+  expect log.end_chunk(owner) == :taken_over
   expect log.begin_chunk(owner, 9) is :over
   expect log.printed(context) == "fore\n#1 stop\n"
 }

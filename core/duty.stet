@@ -6,7 +6,7 @@
 import ./context { Allowance, Context }
 
 // Each turn has a ticket of its own, so one that has ended can't be mistaken for a later one.
-pub data Holder { ticket: Size, context: Context, bytes_left: Size }
+pub data Holder { ticket: Size, context: Context, bytes_left: Size, is_recalled: Bool = false }
 
 pub type Ending = caught_up | passed_to_waiter | left_to_background | taken_over
 
@@ -78,7 +78,8 @@ pub fn Duty.end_chunk(edit self, has_backlog: Bool) -> Ending? {
     return :caught_up
   }
 
-  is_outranked = @waiter is some(waiter) and waiter.context.urgency.outranks(owner.context.urgency)
+  is_outranked = owner.is_recalled
+    or (@waiter is some(waiter) and waiter.context.urgency.outranks(owner.context.urgency))
   if owner.bytes_left > 0 and not is_outranked { return none }
   @owner = @waiter.take()
   if is_outranked { return :taken_over }
@@ -96,7 +97,7 @@ pub fn Duty.leave(edit self, ticket: Size) {
 pub fn Duty.recall(edit self) {
   @waiter = none
   if @in_flight == 0 { @owner = none }
-  if edit @owner is some(owner) { owner.bytes_left = 0 }
+  if edit @owner is some(owner) { owner.is_recalled = true }
 }
 
 // Gives a panic the console even if a chunk is in flight, and returns its ticket.
