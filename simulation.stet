@@ -28,7 +28,7 @@ pub type Output = outcome.Output
 pub type Delay = outcome.Delay
 pub type Run = outcome.Run
 
-// Runs until every job has ended and every console has caught up.
+// Runs until every job has ended and every console has caught up, or until a panic has printed.
 pub fn run(scenario: Scenario) -> Run fails NoSuchCpu {
   scenario.validate()
   machine.run(scenario) catch e { panic("the simulator misused the log: {e}") }

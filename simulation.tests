@@ -126,3 +126,50 @@ test "a task doesn't wait behind an emergency" {
   expect turns(outcome.consoles[0]) == [("brakes", 21, :caught_up)]
   expect outcome.delays[1].total == 1ms
 }
+
+const restart_notice = "** cut off by a panic, printing again **"
+
+test "a panic lets another CPU finish its chunk, prints everything, and ends the run" {
+  outcome = run(on_two_cpus([
+    Job { name: "task", actions: [:log("routine"), :log("never")] },
+    Job { name: "fault", cpu: 1, start: 2ms, actions: [:panic("halt"), :log("never")] },
+    Job { name: "later", cpu: 1, start: 1h, actions: [:log("never")] },
+  ]))
+
+  expect texts(outcome.consoles[0]) == ["#0 routine", "#1 halt"]
+  expect turns(outcome.consoles[0]) == [("task", 4, :taken_over), ("fault", 15, :caught_up)]
+  expect outcome.panicked == "fault" and outcome.elapsed == 20ms
+  expect outcome.delays.map(delay => delay.total) == [2ms, 18ms, 0s]
+}
+
+test "a panic seizes a console whose owner was interrupted inside a chunk" {
+  cpu = Size(each(0, 1))
+  outcome = run(on_two_cpus([
+    Job { name: "task", actions: [:log("routine")] },
+    Job { name: "hang", kind: :nmi, start: 3500us, actions: [:work(1ms), :panic("halt")] },
+    Job { name: "fault", kind: :nmi, cpu, start: 4ms, actions: [:panic("halt")] },
+  ]))
+
+  expect texts(outcome.consoles[0]) == ["#0", restart_notice, "#0 routine", "#1 halt"]
+  expect outcome.delays.map(delay => delay.waiting) == [0s, 0s, if cpu == 1 { 100ms } else { 0s }]
+}
+
+test "a panic prints on the consoles that are safe before it seizes one" {
+  jobs = [
+    Job { name: "task", actions: [:log("routine")] },
+    Job { name: "fault", kind: :nmi, start: 2500us, actions: [:panic("halt")] },
+  ]
+
+  outcome = run(Scenario { ..on_two_cpus(jobs), consoles: [serial, serial] })
+  expect texts(outcome.consoles[1]) == ["#0 routine", "#1 halt"]
+  expect outcome.consoles[0].turns[1].time == outcome.consoles[1].lines[1].time
+}
+
+test "a record that a panic interrupts is reported, and not printed" {
+  outcome = run(on_two_cpus([
+    Job { name: "task", actions: [:log("half written")] },
+    Job { name: "fault", kind: :interrupt(0), start: 500us, actions: [:panic("halt")] },
+  ]))
+
+  expect texts(outcome.consoles[0]) == ["** missed 1 record, 1 in all **", "#0 halt"]
+}

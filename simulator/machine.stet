@@ -29,6 +29,10 @@ type Runner {
 
 type Screen { output: Output, partial_line: List<u8> = [] }
 
+// A panic first asks for each console, and gives other CPUs time to finish their chunks. Then it
+// halts them, and seizes the consoles that it didn't get.
+type Panic { id: Size, is_seizing: Bool = false }
+
 type Machine {
   scenario: Scenario,
   log: KernelLog,
@@ -37,6 +41,7 @@ type Machine {
   screens: List<Screen>,
   alarms: Heap<(Duration, Size)> = Heap(),
   now: Duration = 0s,
+  panicking: Panic? = none,
 }
 
 pub fn run(scenario: Scenario) -> Run {
@@ -53,6 +58,7 @@ pub fn run(scenario: Scenario) -> Run {
     }),
     delays: machine.runners[..scenario.jobs.size].map(runner => runner.delay),
     elapsed: machine.now,
+    panicked: machine.panicking.map(state => scenario.jobs[state.id].name),
   }
 }
 
@@ -93,14 +99,26 @@ fn Machine.wake(edit self, id: Size) {
   cpu.make_ready(id, runner.rank)
 }
 
-// Takes the running context off its CPU, and charges it for the logging since it woke.
 fn Machine.suspend(edit self, id: Size) {
+  @settle_delay(id)
+  @cpus[@runners[id].context.cpu].finish_running()
+}
+
+// Charges a context for all of its CPU's logging since it woke, and stops counting.
+fn Machine.settle_delay(edit self, id: Size) {
   edit runner = @runners[id]
-  edit cpu = @cpus[runner.context.cpu]
-  lost = cpu.logging_time - (runner.woke_at.take() else panic("a running context is awake"))
+  woke_at = runner.woke_at.take() else return
+  lost = @cpus[runner.context.cpu].logging_time - woke_at
   runner.delay.total += lost
   runner.delay.worst = max(runner.delay.worst, lost)
-  cpu.finish_running()
+}
+
+// Returns the context that the CPU is running, unless a panic has stopped it.
+fn Machine.active(self, cpu: Size) -> Size? {
+  id = try @cpus[cpu].running()
+  state = @panicking else return id
+  may_finish_chunk = not state.is_seizing and cpu != @runners[state.id].context.cpu
+  if id == state.id or (may_finish_chunk and @is_mid_chunk(cpu)) { id } else { none }
 }
 
 // Lets each CPU take a step that needs no time to pass, and says whether any did.
@@ -112,8 +130,8 @@ fn Machine.step_each_cpu(edit self) -> Bool {
 
   var has_stepped = false
   for cpu in 0..@cpus.size {
-    @cpus[cpu].dispatch(@is_mid_chunk(cpu))
-    id = @cpus[cpu].running() else continue
+    if @panicking is none { @cpus[cpu].dispatch(@is_mid_chunk(cpu)) }
+    id = @active(cpu) else continue
     if @runners[id].busy_for == 0s and @step(id) { has_stepped = true }
   }
 
@@ -126,8 +144,8 @@ fn Machine.is_mid_chunk(self, cpu: Size) -> Bool {
 
 fn Machine.time_to_next_event(self) -> Duration? {
   var soonest = @alarms.peek().map(((time, _)) => time - @now)
-  for cpu in @cpus {
-    runner = @runners[cpu.running() else continue]
+  for cpu in 0..@cpus.size {
+    runner = @runners[@active(cpu) else continue]
     span = if runner.phase is :in_turn(visit) { visit.deadline - @now } else { runner.busy_for }
     soonest = min(soonest else span, span)
   }
@@ -137,9 +155,11 @@ fn Machine.time_to_next_event(self) -> Duration? {
 
 fn Machine.pass_time(edit self, span: Duration) {
   @now += span
-  for edit cpu in @cpus {
-    edit runner = @runners[cpu.running() else continue]
+  for cpu in 0..@cpus.size {
+    id = @active(cpu) else continue
+    edit runner = @runners[id]
     if runner.phase is not :in_turn(_) { runner.busy_for -= span }
+    if runner.woke_at is none { continue }  // A panic has settled its delay.
     match runner.phase {
       :acting => continue
       :storing(_, _) => runner.delay.storing += span
@@ -147,7 +167,7 @@ fn Machine.pass_time(edit self, span: Duration) {
       :sending(_, _) => runner.delay.printing += span
     }
 
-    cpu.logging_time += span
+    @cpus[cpu].logging_time += span
   }
 }
 
@@ -182,6 +202,19 @@ fn Machine.begin_action(edit self, id: Size) {
     }
     :log(text) => @begin_record(id, urgency_of(@scenario.jobs[id].kind), text)
     :emergency(text) => @begin_record(id, :emergency, text)
+    :panic(text) => {
+      @start_panic(id)
+      @begin_record(id, :panic, text)
+    }
+  }
+}
+
+fn Machine.start_panic(edit self, id: Size) {
+  _ = @log.start_panic(@runners[id].context.cpu) else panic("nothing else acts after a panic")
+  @panicking = Panic { id }
+  @alarms.clear()
+  for other in 0..@runners.size {
+    if other != id { @settle_delay(other) }
   }
 }
 
@@ -203,9 +236,25 @@ fn Machine.finish_record(edit self, id: Size, reservation: Reservation, text: St
 }
 
 fn Machine.request_turn(edit self, id: Size, console: Size) {
-  if console == @screens.size { return @enter(id, :acting) }
-  turn = @log.request_turn(console, @runners[id].context) else return @end_visit(id, console)
+  if console == @screens.size { return @end_round(id) }
+  context = @runners[id].context
+  is_seizing = @panicking?.is_seizing == true
+  granted = if is_seizing {
+    @log.seize(console, context)
+  } else {
+    @log.request_turn(console, context)
+  }
+
+  turn = granted else return @end_visit(id, console)
   @enter(id, :in_turn(Visit { console, turn, deadline: @now + @scenario.patience }))
+}
+
+// Carries on after a logger has been to every console.
+fn Machine.end_round(edit self, id: Size) {
+  edit state = @panicking else return @enter(id, :acting)
+  if state.is_seizing { return @suspend(id) }
+  state.is_seizing = true
+  @enter(id, :requesting(0))
 }
 
 fn Machine.begin_chunk(edit self, id: Size, visit: Visit) -> Bool {

@@ -30,5 +30,11 @@ pub data Delay {
 
 pub fn Delay.held_up(self) -> Duration { @total - @storing - @waiting - @printing }
 
-// The consoles and the jobs are in the same order as in the scenario.
-pub data Run { consoles: List<Output>, delays: List<Delay>, elapsed: Duration }
+// The consoles and the jobs are in the same order as in the scenario. `panicked` names the job
+// whose panic ended the run, and the delays of the other jobs stop at that moment.
+pub data Run {
+  consoles: List<Output>,
+  delays: List<Delay>,
+  elapsed: Duration,
+  panicked: Text? = none,
+}

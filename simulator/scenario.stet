@@ -5,7 +5,7 @@ pub type Span = Duration where it >= 0s
 pub type Count = Size where it >= 1
 
 // When an interrupt sleeps, its handler returns, and it fires again after that time.
-pub type Action = work(Span) | sleep(Span) | log(Text) | emergency(Text)
+pub type Action = work(Span) | sleep(Span) | log(Text) | emergency(Text) | panic(Text)
 
 // A task keeps its CPU from other tasks until it sleeps or ends. An interrupt preempts tasks and
 // interrupts of a lower level, but is masked while its CPU sends a chunk. An NMI can't be masked.
