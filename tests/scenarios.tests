@@ -1,0 +1,136 @@
+// Runs random computers, and checks the rules against what their consoles showed.
+import random { Rng }
+import simulation { Action, Allowances, Device, Job, Kind, Output, Scenario }
+
+const restart_notice = "** cut off by a panic, printing again **"
+
+fn random_job(edit rng: Rng, name: Str, cpus: Int) -> Job {
+  var actions = List<Action>()
+  for n in 0..rng.below(12) {
+    text = "{name}.{n}{"=".repeat(rng.below(10))};"
+    actions.push(match rng.below(6) {
+      0 => :work(rng.below(100) * 1us)
+      1 => :sleep(rng.below(400) * 1us)
+      2 => :emergency(text)
+      else => :log(text)
+    })
+  }
+
+  kind = [Kind.task, :task, :interrupt(0), :interrupt(1), :interrupt(255), :nmi][rng.below(6)]
+  Job { name, kind, cpu: rng.below(cpus), start: rng.below(600) * 1us, actions }
+}
+
+fn random_device(edit rng: Rng, cpus: Int) -> Device {
+  Device {
+    name: "console",
+    byte_time: rng.below(6) * 1us,
+    chunk_size: 1 + rng.below(8),
+    background_cpu: rng.below(cpus),
+    allowances: Allowances {
+      background: 1 + rng.below(60),
+      task: 1 + rng.below(30),
+      interrupt: 1 + rng.below(10),
+      emergency: 1 + rng.below(60),
+    },
+  }
+}
+
+fn random_scenario(edit rng: Rng) -> Scenario {
+  cpus = 1 + rng.below(3)
+  Scenario {
+    cpus,
+    capacity: 1 + rng.below(12),
+    store_time: rng.below(30) * 1us,
+    patience: rng.below(80) * 1us,
+    consoles: List.filled_by(1 + rng.below(3), _ => random_device(edit rng, cpus)),
+    jobs: List.filled_by(1 + rng.below(8), n => random_job(edit rng, "job{n}", cpus)),
+  }
+}
+
+fn messages(job: Job) -> List<Text> {
+  job.actions.filter_map(action => match action {
+    :log(text) | :emergency(text) | :panic(text) => some(text)
+    :work(_) | :sleep(_) => none
+  })
+}
+
+// Expects only whole messages, in order and once each. Returns how many were printed or reported.
+fn accounted_for(output: Output, jobs: [Job]) -> Int {
+  var unseen = Set.of(jobs.flat_map(messages)), next = 0, printed = 0, missed = 0
+  var lines = output.lines.map(line => line.text)
+  if lines.find(restart_notice) is some(at) {
+    // A report goes out together with the record after it, so both may be repeated.
+    start = if at >= 2 and lines[at - 2] == lines[at + 1] { at - 2 } else { at - 1 }
+    lines.remove_range(start, at + 1)
+  }
+
+  for line in lines {
+    words = line.words().list()
+    if words[0] == "**" {
+      missed += words[2].to_int() else panic("a report has a count")
+      continue
+    }
+
+    sequence = words[0][1..].to_int() else panic("a record has a number")
+    expect sequence >= next and unseen.has(words[1]) and words.size == 2
+    _ = unseen.swap_remove(words[1])
+    next = sequence + 1
+    printed += 1
+  }
+
+  expect missed == output.missed
+  printed + missed
+}
+
+fn expect_bounded_turns(output: Output, allowances: Allowances) {
+  for turn in output.turns {
+    match turn.urgency {
+      :background => expect turn.bytes <= allowances.background
+      :task => expect turn.bytes <= allowances.task
+      :interrupt => expect turn.bytes <= allowances.interrupt
+      :emergency => expect turn.bytes <= allowances.emergency
+      :panic => {}
+    }
+  }
+}
+
+test "every message is printed or reported, and each job's own delay is bounded" (seed: u64) {
+  var rng = random.new(seed)
+  scenario = random_scenario(edit rng)
+  outcome = simulation.run(scenario)
+  for console, output in outcome.consoles {
+    expect accounted_for(output, scenario.jobs) == scenario.jobs.flat_map(messages).size
+    expect_bounded_turns(output, scenario.consoles[console].allowances)
+  }
+
+  for id, delay in outcome.delays {
+    count = messages(scenario.jobs[id]).size
+    var printing = 0s
+    for console, output in outcome.consoles {
+      turns = output.turns.filter(turn => turn.name == delay.name)
+      expect turns.size <= count
+      for turn in turns {
+        printing += scenario.consoles[console].byte_time * turn.bytes
+      }
+    }
+
+    expect delay.printing == printing and delay.storing <= scenario.store_time * count
+    expect delay.waiting <= scenario.patience * count * scenario.consoles.size
+    expect delay.held_up() >= 0s and delay.worst <= delay.total
+  }
+}
+
+test "a panic's message is the last line on every console" (seed: u64) {
+  var rng = random.new(seed)
+  var scenario = random_scenario(edit rng)
+  (cpu, start) = (rng.below(scenario.cpus), rng.below(900) * 1us)
+  scenario.jobs.push(Job { name: "fault", kind: :nmi, cpu, start, actions: [:panic("halt")] })
+  outcome = simulation.run(scenario)
+
+  totals = outcome.consoles.map(output => accounted_for(output, scenario.jobs))
+  for console, output in outcome.consoles {
+    expect output.lines.last() is some(line) and line.text.ends_with(" halt")
+    expect totals[console] == totals[0]
+    expect_bounded_turns(output, scenario.consoles[console].allowances)
+  }
+}
