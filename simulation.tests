@@ -173,3 +173,22 @@ test "a record that a panic interrupts is reported, and not printed" {
 
   expect texts(outcome.consoles[0]) == ["** missed 1 record, 1 in all **", "#0 halt"]
 }
+
+test "a run's text shows the output, the turns and the delays" {
+  expect run(on_two_cpus([Job { name: "engine", actions: [:log("started")] }])).text() == """
+    Console serial
+        ms  line
+    12.000  #0 started
+
+    Turns on serial
+       ms  who         urgency     bytes  ending
+    1.000  engine      task            8  left to background
+    9.000  background  background      3  caught up
+
+    Delays in ms
+    job     storing  waiting  printing  held up  total  worst
+    engine    1.000    0.000     8.000    0.000  9.000  9.000
+
+    Ended at 12.000 ms.
+    """
+}

@@ -1,4 +1,5 @@
 // What a simulated run shows. Times are measured from its start.
+import unicode
 import ../anylog { Ending, Urgency }
 
 // A line of a console's output, and when its last byte went out.
@@ -38,3 +39,54 @@ pub data Run {
   elapsed: Duration,
   panicked: Text? = none,
 }
+
+// Returns each console's lines and turns, and then the delays.
+pub fn Run.text(self) -> Text {
+  var sections = List<Text>()
+  for output in @consoles {
+    sections.push("Console {output.name}\n{output.lines_table()}")
+    sections.push("Turns on {output.name}\n{output.turns_table()}")
+  }
+
+  sections.push("Delays in ms\n{@delays_table()}")
+  cause = if @panicked is some(name) { " in a panic by {name}" } else { "" }
+  sections.push("Ended at {milliseconds(@elapsed)} ms{cause}.")
+  sections.join("\n")
+}
+
+pub fn Output.lines_table(self) -> Text {
+  rows = @lines.map(line => [milliseconds(line.time), line.text].list())
+  table_of(["ms", "line"], rows, [:right])
+}
+
+pub fn Output.turns_table(self) -> Text {
+  rows = @turns.map(turn => {
+    ending = turn.ending.name.replace("_", " ")
+    [milliseconds(turn.time), turn.name, turn.urgency.name, "{turn.bytes}", ending].list()
+  })
+
+  table_of(["ms", "who", "urgency", "bytes", "ending"], rows, [:right, :left, :left, :right])
+}
+
+pub fn Run.delays_table(self) -> Text {
+  rows = @delays.map(delay => {
+    spans = [
+      delay.storing,
+      delay.waiting,
+      delay.printing,
+      delay.held_up(),
+      delay.total,
+      delay.worst,
+    ]
+    [delay.name].list() + spans.map(milliseconds)
+  })
+
+  header: List<Text> = ["job", "storing", "waiting", "printing", "held up", "total", "worst"]
+  table_of(header, rows, [:left, :right, :right, :right, :right, :right, :right])
+}
+
+fn table_of(header: List<Text>, rows: List<List<Text>>, alignments: [unicode.Align]) -> Text {
+  unicode.format_table([header] + rows, alignments)
+}
+
+fn milliseconds(span: Duration) -> Text { "{span.ms()}.{(span.micros() % 1000).zero_pad(3)}" }
