@@ -45,9 +45,47 @@ pub type Records {
   // Counts the records that never got a number, because they were refused or abandoned.
   pub readonly lost: Size = 0,
 }
+  claim @vacant.size == @slots.size,
+    @queue.size == @slots.size,
+    @head < @slots.size,
+    @first <= @next
+
+  // Every slot is open, on the stack or in the queue, and only one of those.
+  claim @open_count() + @vacant_count + (@next - @first) == @slots.size
+  claim every i in 0..@vacant_count {
+    @vacant[i] < @slots.size
+      and @slots[@vacant[i]].status == :vacant
+      and every j in 0..i { @vacant[i] != @vacant[j] }
+  }
+
+  claim every sequence in @first..@next {
+    @slot_of(sequence) < @slots.size
+      and @slots[@slot_of(sequence)].status is :committed(n)
+      and n == sequence
+  }
+
+  // A committed record never changes, for as long as it can be read.
+  claim every pub method {
+    old @first <= @first <= old @next <= @next
+      and old @lost <= @lost
+      and every sequence in @first..old @next {
+        identical(@get(sequence), (old self).get(sequence))
+      }
+  }
+
+pub spec fn Records.open_count(self) -> Int { @slots.count(slot => slot.status is :open(_)) }
+
+spec fn Records.slot_of(self, sequence: Int) -> Int {
+  place = @head + sequence - @first
+  @queue.get(if place < @queue.size { place } else { place - @queue.size }) else 0
+}
+
+// Each call of reserve adds one to this, and nothing else changes it.
+pub spec fn Records.attempts(self) -> Int { @next + @lost + @open_count() }
 
 pub fn Records.new(capacity: Size, record_size: Size) -> Records {
   require capacity >= 1
+  claim result.attempts() == 0
 
   empty = Slot { status: :vacant, record: Record { text: Buffer.new(record_size) } }
   Records {
@@ -60,7 +98,24 @@ pub fn Records.new(capacity: Size, record_size: Size) -> Records {
 
 // Opens an empty record. If every slot is being written, it counts a lost record and returns none.
 pub fn Records.reserve(edit self) -> Reservation? {
-  index = @free_a_slot() else {
+  claim @attempts() == old @attempts() + 1, @next == old @next
+  claim (result is none) == (old @open_count() == @slots.size)
+  claim if result is some(opened) {
+    @is_open(opened) and @slots[opened.slot].record.bytes() == []
+  }
+
+  // It only overwrites a record if there's no other room.
+  claim @first == old @first or (@first == old @first + 1 and old @vacant_count == 0)
+
+  index = if @vacant_count > 0 {
+    @vacant_count -= 1
+    @vacant[@vacant_count]
+  } else if @first < @next {
+    oldest = @queue[@head]
+    @head = wrap(@head + 1, @queue.size)
+    @first += 1
+    oldest
+  } else {
     @lost += 1
     return none
   }
@@ -74,30 +129,38 @@ pub fn Records.reserve(edit self) -> Reservation? {
   Reservation { slot: index, ticket }
 }
 
-fn Records.free_a_slot(edit self) -> Size? {
-  if @vacant_count > 0 {
-    @vacant_count -= 1
-    return @vacant[@vacant_count]
-  }
-
-  if @first == @next { return none }
-  oldest = @queue[@head]
-  @head = wrap(@head + 1, @queue.size)
-  @first += 1
-  oldest
-}
-
 pub fn Records.is_open(self, reservation: Reservation) -> Bool {
   @slots.get(reservation.slot) is some(slot) and slot.status == :open(reservation.ticket)
 }
 
 pub fn Records.write(edit self, reservation: Reservation, bytes: [u8]) fails Closed {
+  claim fails == not (old self).is_open(reservation)
+  claim @attempts() == old @attempts(), @next == old @next, @lost == old @lost
+  claim if succeeds and not @slots[reservation.slot].record.is_truncated {
+    @slots[reservation.slot].record.bytes() == old @slots[reservation.slot].record.bytes() + bytes
+  }
+
+  claim every index in 0..@slots.size {
+    index == reservation.slot or identical(@slots[index], old @slots[index])
+  }
+
   if not @is_open(reservation) { fail Closed {} }
   @slots[reservation.slot].record.extend(bytes)
 }
 
 // Makes the record readable, and returns its sequence number.
 pub fn Records.commit(edit self, reservation: Reservation) -> Size fails Closed {
+  claim fails == not (old self).is_open(reservation)
+  claim @attempts() == old @attempts(), @lost == old @lost, not @is_open(reservation)
+  claim if succeeds {
+    result == old @next
+      and @next == result + 1
+      and @first <= result
+      and identical(@get(result), old @slots[reservation.slot].record)
+  } else {
+    @next == old @next
+  }
+
   if not @is_open(reservation) { fail Closed {} }
   sequence = @next
   @queue[wrap(@head + sequence - @first, @queue.size)] = reservation.slot
@@ -108,17 +171,24 @@ pub fn Records.commit(edit self, reservation: Reservation) -> Size fails Closed 
 
 // Throws away a half-written record, and counts it as lost.
 pub fn Records.abandon(edit self, reservation: Reservation) fails Closed {
+  claim fails == not (old self).is_open(reservation)
+  claim @attempts() == old @attempts(), @next == old @next, not @is_open(reservation)
+
   if not @is_open(reservation) { fail Closed {} }
   @vacate(reservation.slot)
 }
 
 pub fn Records.abandon_all(edit self) {
+  claim @attempts() == old @attempts(), @next == old @next, @open_count() == 0
+
   for index in 0..@slots.size {
     if @slots[index].status is :open(_) { @vacate(index) }
   }
 }
 
 fn Records.vacate(edit self, index: Size) {
+  proved require index < @slots.size and @slots[index].status is :open(_)
+
   @slots[index].status = :vacant
   @vacant[@vacant_count] = index
   @vacant_count += 1
