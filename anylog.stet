@@ -40,6 +40,8 @@ pub type Step = send | wait | over
 type Outlet { allowances: Allowances, cursor: Cursor, duty: Duty = Duty.new() }
 
 pub type KernelLog { records: Records, consoles: List<Outlet>, panic_cpu: Size? = none }
+  claim every outlet in @consoles { outlet.cursor.follows(@records) }
+  claim every pub method except [reserve, append] { @records.attempts() == old @records.attempts() }
 
 // Allocates room for `capacity` records of up to `record_size` bytes each. There's a console for
 // each item of `consoles`, and they're numbered from 0.
@@ -66,6 +68,8 @@ fn KernelLog.is_shut_out(self, context: Context) -> Bool {
 // Opens an empty record, overwriting the oldest one if it has to. Commit it or abandon it.
 pub fn KernelLog.reserve(edit self, context: Context) -> Reservation fails Refusal {
   require @is_valid_context(context)
+
+  claim @records.attempts() == old @records.attempts() + if @is_shut_out(context) { 0 } else { 1 }
 
   if @is_shut_out(context) { fail :panicking }
   @records.reserve() else fail :full
@@ -105,7 +109,19 @@ pub fn KernelLog.console_count(self) -> Size { @consoles.size }
 pub fn KernelLog.has_backlog(self, console: Size) -> Bool {
   require console < @console_count()
 
+  // A console that has caught up has printed or reported every record that isn't being written.
+  claim if not result {
+    @printed(console) + @missed(console) + @records.open_count() == @records.attempts()
+  }
+
   @consoles[console].cursor.has_backlog(@records)
+}
+
+// Returns how many records the console has printed, with any that it has begun.
+pub fn KernelLog.printed(self, console: Size) -> Size {
+  require console < @console_count()
+
+  @consoles[console].cursor.printed
 }
 
 // Returns how many missed records the console has reported, with any report that it has begun.

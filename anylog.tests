@@ -2,7 +2,7 @@ const task = Context { cpu: 0, urgency: :task }
 const interrupt = Context { cpu: 0, urgency: :interrupt }
 const background = Context { cpu: 0, urgency: :background }
 
-fn KernelLog.printed(edit self, context: Context, console: Size = 0) -> Text {
+fn KernelLog.output(edit self, context: Context, console: Size = 0) -> Text {
   var out = List<u8>()
   @print(console, context, bytes => out.extend(bytes))
   out.utf8_lossy()
@@ -20,9 +20,9 @@ fn KernelLog.start_sending(edit self, turn: Turn, max_size: Size) -> Text {
 test "a task prints its allowance, and the background task prints the rest" {
   var log = KernelLog.new(4, 32, [Allowances { task: 8 }, Allowances {}])
   log.append(task, "oil pressure low")
-  expect log.printed(task) == "#0 oil p" and log.needs_background(0)
-  expect log.printed(task, console: 1) == "#0 oil pressure low\n" and not log.needs_background(1)
-  expect log.printed(background) == "ressure low\n" and not log.needs_background(0)
+  expect log.output(task) == "#0 oil p" and log.needs_background(0)
+  expect log.output(task, console: 1) == "#0 oil pressure low\n" and not log.needs_background(1)
+  expect log.output(background) == "ressure low\n" and not log.needs_background(0)
 }
 
 test "an interrupt's record is printed while the task's is still half written" {
@@ -30,12 +30,12 @@ test "an interrupt's record is printed while the task's is still half written" {
   reservation = log.reserve(task)
   log.write(reservation, "speed ")
   log.append(interrupt, "tick")
-  expect log.printed(interrupt) == "#0 tick\n"
+  expect log.output(interrupt) == "#0 tick\n"
   expect not log.has_backlog(0)
 
   log.write(reservation, "88")
   log.commit(reservation)
-  expect log.printed(task) == "#1 speed 88\n"
+  expect log.output(task) == "#1 speed 88\n"
 }
 
 test "an emergency waits for the chunk, and carries on from the same byte" {
@@ -49,7 +49,7 @@ test "an emergency waits for the chunk, and carries on from the same byte" {
   expect log.begin_chunk(emergency, 99) is :wait
   expect log.end_chunk(owner) == :taken_over
   expect log.begin_chunk(owner, 99) is :over
-  expect log.printed(task) == ""
+  expect log.output(task) == ""
   expect log.start_sending(emergency, 99) == "utine\n"
   expect log.end_chunk(emergency) is none
   expect log.start_sending(emergency, 99) == "#1 brakes\n"
@@ -60,7 +60,7 @@ test "print doesn't stay behind as a waiter" {
   var log = KernelLog.new(4, 32, [Allowances { task: 2 }])
   log.append(task, "line")
   owner = log.turn(1, :task)
-  expect log.printed(task) == ""
+  expect log.output(task) == ""
   expect log.start_sending(owner, 99) == "#0"
   expect log.end_chunk(owner) == :left_to_background
 }
@@ -70,7 +70,7 @@ test "refused and abandoned records are reported as missed" {
   reservation = log.reserve(task)
   expect log.append(task, "no room") fails :full
   log.abandon(reservation)
-  expect log.printed(task) == "** missed 2 records, 2 in all **\n" and log.missed(0) == 2
+  expect log.output(task) == "** missed 2 records, 2 in all **\n" and log.missed(0) == 2
 }
 
 fn KernelLog.panic_on(edit self, cpu: Size, text: Str) -> Context {
@@ -81,7 +81,7 @@ fn KernelLog.panic_on(edit self, cpu: Size, text: Str) -> Context {
 
 fn KernelLog.seize_and_print(edit self, context: Context) -> Text {
   @leave(@seize(0, context) else panic("the panic has a line to print"))
-  @printed(context)
+  @output(context)
 }
 
 test "a panic finds room, reports the half-written records, and has no allowance" {
@@ -91,7 +91,7 @@ test "a panic finds room, reports the half-written records, and has no allowance
   log.write(reservation, "half")
   context = log.panic_on(0, "stack overflow")
   expect log.commit(reservation) fails Closed {}
-  expect log.printed(context) == "** missed 1 record, 1 in all **\n#0 stack overflow\n"
+  expect log.output(context) == "** missed 1 record, 1 in all **\n#0 stack overflow\n"
 }
 
 test "a panic shuts out everyone else, including a second CPU that panics" {
@@ -101,9 +101,9 @@ test "a panic shuts out everyone else, including a second CPU that panics" {
   context = log.panic_on(0, "stop")
   expect log.begin_chunk(owner, 9) is :over and log.begin_chunk(waiter, 9) is :over
   expect log.append(task, "after") fails :panicking
-  expect log.printed(task) == "" and not log.needs_background(0)
+  expect log.output(task) == "" and not log.needs_background(0)
   expect log.start_panic(1) is none
-  expect log.printed(context) == "#0 before\n#1 stop\n"
+  expect log.output(context) == "#0 before\n#1 stop\n"
 }
 
 test "a panic takes over at the end of a chunk without repeating anything" {
@@ -114,7 +114,7 @@ test "a panic takes over at the end of a chunk without repeating anything" {
   context = log.panic_on(0, "stop")
   expect log.end_chunk(owner) == :taken_over
   expect log.begin_chunk(owner, 9) is :over
-  expect log.printed(context) == "fore\n#1 stop\n"
+  expect log.output(context) == "fore\n#1 stop\n"
 }
 
 test "a panic seizes the console from a stuck owner, and repeats its line" {
@@ -123,7 +123,7 @@ test "a panic seizes the console from a stuck owner, and repeats its line" {
   owner = log.turn(0, :task)
   expect log.start_sending(owner, 5) == "#0 be"
   context = log.panic_on(0, "stop")
-  expect log.printed(context) == ""
+  expect log.output(context) == ""
 
   turn = log.seize(0, context) else panic("the panic has a line to print")
   expect log.start_sending(turn, 99) == "\n** cut off by a panic, printing again **\n#0 before\n"

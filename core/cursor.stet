@@ -15,8 +15,17 @@ pub type Cursor {
 
   // The sequence number that the console expects next.
   pub readonly position: Size = 0,
+
+  // These include the line that it has begun.
+  pub readonly printed: Size = 0,
   pub readonly missed: Size = 0,
 } where sent <= line.size
+  // Every record that it has gone past was either printed or reported.
+  claim @printed + @missed == @position + @lost_seen
+
+pub spec fn Cursor.follows(self, records: Records) -> Bool {
+  @position <= records.next and @lost_seen <= records.lost
+}
 
 pub fn Cursor.new(record_size: Size) -> Cursor {
   var buffer = Buffer.new(restart_notice.size + line.max_size(record_size))
@@ -25,6 +34,8 @@ pub fn Cursor.new(record_size: Size) -> Cursor {
 }
 
 pub fn Cursor.has_backlog(self, records: Records) -> Bool {
+  claim if @follows(records) and not result { @printed + @missed == records.next + records.lost }
+
   @sent < @line.size or @position < records.next or @lost_seen < records.lost
 }
 
@@ -43,7 +54,13 @@ pub fn Cursor.restart_line(edit self) { @sent = 0 }
 // Moves to the next line, if the current one has gone out. A report is loaded together with the
 // record after it, or else a flood could overwrite each record while its report was being printed.
 pub fn Cursor.refill(edit self, records: Records) {
-  require @position <= records.next, @lost_seen <= records.lost
+  proved require @follows(records)
+  claim @follows(records)
+
+  // It only skips records that are gone, and prints at most the one after them.
+  claim @position - old @position - (@printed - old @printed)
+    <= max(records.first - old @position, 0)
+  claim old @printed <= @printed <= old @printed + 1, @position >= old @position
 
   if @sent < @line.size { return }
   @sent = restart_notice.size
@@ -59,5 +76,6 @@ pub fn Cursor.refill(edit self, records: Records) {
   if sequence < records.next {
     line.add_record(edit @line, sequence, records.get(sequence))
     @position += 1
+    @printed += 1
   }
 }

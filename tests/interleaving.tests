@@ -137,6 +137,7 @@ fn World.expect_exact_output(self, console: Size, output: Str) {
   }
 
   expect printed + missed == @attempts and missed == @log.missed(console)
+  expect printed == @log.printed(console)
 }
 
 type Capacity = Int where 1 <= it <= 24
