@@ -47,7 +47,7 @@ pub type KernelLog { records: Records, consoles: List<Outlet>, panic_cpu: Size? 
   claim every pub method {
     @consoles.size == old @consoles.size and every console in 0..@consoles.size {
       @duty(console).gave_nothing_back((old self).duty(console))
-        and @consoles[console].allowances == old @consoles[console].allowances
+        and @allowances(console) == (old self).allowances(console)
     }
   }
 
@@ -63,6 +63,10 @@ pub type KernelLog { records: Records, consoles: List<Outlet>, panic_cpu: Size? 
   }
 
 spec fn KernelLog.duty(self, console: Int) -> Duty { @consoles.get(console)?.duty else Duty.new() }
+
+pub spec fn KernelLog.allowances(self, console: Int) -> Allowances {
+  @consoles.get(console)?.allowances else Allowances {}
+}
 
 // Whether this log has given out the turn.
 pub spec fn KernelLog.has_issued(self, turn: Turn) -> Bool {
@@ -174,7 +178,7 @@ pub fn KernelLog.request_turn(edit self, console: Size, context: Context) -> Tur
   require console < @console_count(), @is_valid_context(context)
 
   spec before = old @duty(console)
-  spec allowances = old @consoles[console].allowances
+  spec allowances = (old self).allowances(console)
 
   claim if result is some(turn) {
     turn.console == console

@@ -1,0 +1,75 @@
+// Laws about several calls. This file is only here for its proofs, and users can't import it.
+import ./anylog { Allowances, Context, KernelLog, Turn }
+
+// Something that a context does to a console, or to the log as a whole.
+pub type Event =
+  | append(Context, List<u8>)
+  | request(Size, Context)
+  | begin_chunk(Turn, Size)
+  | end_chunk(Turn)
+  | leave(Turn)
+  | panic(Size)
+  | seize(Size, Context)
+
+// Applies an event, and returns how many bytes it gave the watched turn to send.
+fn apply(edit log: KernelLog, event: Event, watched: Turn) -> Size {
+  proved require log.has_issued(watched)
+  claim log.has_issued(watched), log.bytes_left(watched) + result <= (old log).bytes_left(watched)
+
+  match event {
+    :append(context, text) => _ = log.append(context, text) catch _ { return 0 }
+    :request(console, context) => _ = log.request_turn(console, context)
+    :begin_chunk(turn, max_size) => {
+      if log.begin_chunk(turn, max_size) == :send and turn == watched {
+        return log.chunk(turn).size
+      }
+    }
+    :end_chunk(turn) => _ = log.end_chunk(turn)
+    :leave(turn) => log.leave(turn)
+    :panic(cpu) => _ = log.start_panic(cpu)
+    :seize(console, context) => _ = log.seize(console, context)
+  }
+
+  0
+}
+
+// Whatever anybody does after a turn is granted, it's never given more than its allowance to send.
+pub fn bytes_in_one_turn(
+  edit log: KernelLog,
+  console: Size,
+  context: Context,
+  events: [Event],
+) -> Int {
+  require console < log.console_count()
+  spec allowances = (old log).allowances(console)
+
+  claim match context.urgency {
+    :background => result <= allowances.background
+    :task => result <= allowances.task
+    :interrupt => result <= allowances.interrupt
+    :emergency => result <= allowances.emergency
+    :panic => (old log).is_panicking()
+  }
+
+  turn = log.request_turn(console, context) else return 0
+  var total = 0
+  for event in events {
+    invariant log.has_issued(turn)
+      and total + log.bytes_left(turn) <= allowances.of(context.urgency)
+
+    total += apply(edit log, event, turn)
+  }
+
+  total
+}
+
+// Whatever state the log is in, a panic can store its message, and then take any console to print.
+pub fn panic_gets_through(edit log: KernelLog, cpu: Size, text: [u8], console: Size) -> Bool {
+  require not log.is_panicking(), console < log.console_count()
+  claim result
+
+  context = log.start_panic(cpu) else return false
+  _ = log.append(context, text) catch _ { return false }
+  turn = log.seize(console, context) else return false
+  log.begin_chunk(turn, 1) == :send
+}
