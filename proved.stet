@@ -1,8 +1,12 @@
 // Laws about several calls. This file is only here for its proofs, and users can't import it.
-import ./anylog { Allowances, Context, KernelLog, Turn }
+import ./anylog { Allowances, Context, KernelLog, Reservation, Turn }
 
-// Something that a context does to a console, or to the log as a whole.
+// There's a case for each step that changes a log.
 pub type Event =
+  | reserve(Context)
+  | write(Reservation, List<u8>)
+  | commit(Reservation)
+  | abandon(Reservation)
   | append(Context, List<u8>)
   | request(Size, Context)
   | begin_chunk(Turn, Size)
@@ -15,8 +19,14 @@ pub type Event =
 fn apply(edit log: KernelLog, event: Event, watched: Turn) -> Size {
   proved require log.has_issued(watched)
   claim log.has_issued(watched), log.bytes_left(watched) + result <= (old log).bytes_left(watched)
+  claim never allocates
+  claim terminates
 
   match event {
+    :reserve(context) => _ = log.reserve(context) catch _ { return 0 }
+    :write(reservation, text) => log.write(reservation, text) catch _ {}
+    :commit(reservation) => _ = log.commit(reservation) catch _ { return 0 }
+    :abandon(reservation) => log.abandon(reservation) catch _ {}
     :append(context, text) => _ = log.append(context, text) catch _ { return 0 }
     :request(console, context) => _ = log.request_turn(console, context)
     :begin_chunk(turn, max_size) => {
