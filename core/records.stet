@@ -73,6 +73,14 @@ pub type Records {
       }
   }
 
+  // A record that's being written is only changed by its own writer.
+  claim every pub method except [write] {
+    @slots.size == old @slots.size and every index in 0..@slots.size {
+      old @slots[index].status is not :open(_)
+        or identical(@slots[index].record, old @slots[index].record)
+    }
+  }
+
 pub spec fn Records.open_count(self) -> Int { @slots.count(slot => slot.status is :open(_)) }
 
 spec fn Records.slot_of(self, sequence: Int) -> Int {
