@@ -13,3 +13,15 @@
 5. No line is forgotten: while a console has something to print, somebody owns it or the background task is called for.
 6. A panic's message reaches every console, whatever the other contexts were in the middle of.
 7. Logging never allocates, and never waits for a context that it interrupted.
+
+## Other rules
+- Records are numbered and printed in the order that they were committed, and not reserved.
+- A record is missed if it's overwritten before a console begins it, if it's abandoned, or if it's refused because every slot is being written. The last two have no number, so a console reports them with its next line.
+- A panic abandons the records that are half written. Messages from other contexts after that are refused with `:panicking`, and aren't counted, or a stray CPU could keep the panic printing reports forever.
+- The first CPU to panic wins. It may panic again, and the inner panic takes over from the outer one.
+- Text beyond the record size is cut between characters, and its line ends with ` [truncated]`. Control bytes other than tab are printed as `\x0a` and the like, so a record is always one line.
+- A console has at most one waiter. Other loggers leave at once, and so does the waiter if a more urgent context arrives.
+- An ordinary logger outranks the background task, so a task that floods the log pays for a turn with each message that it can get one for.
+- A context that lands on its own CPU's owner in the middle of a chunk can't wait for it. Unless it's a panic, it leaves its record to be printed later.
+- A Reservation or a Turn only means something to the log that gave it out.
+- In the simulator, `patience` limits every wait for a console, including an emergency's and a panic's, so it should be longer than a chunk takes.
