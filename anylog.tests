@@ -117,6 +117,31 @@ test "a panic takes over at the end of a chunk without repeating anything" {
   expect log.output(context) == "fore\n#1 stop\n"
 }
 
+test "a panic dismisses the waiter even if a chunk is in flight" {
+  var log = KernelLog.new(4, 32, [Allowances {}])
+  log.append(task, "before")
+  owner = log.turn(1, :task)
+  expect log.start_sending(owner, 5) == "#0 be"
+  waiter = log.turn(2, each(Urgency.task, :emergency))
+  context = log.panic_on(0, "stop")
+  if each(false, true) { expect log.begin_chunk(waiter, 9) is :over }
+
+  expect log.end_chunk(owner) == :taken_over
+  expect log.begin_chunk(waiter, 9) is :over
+  expect log.output(context) == "fore\n#1 stop\n"
+}
+
+test "seizing a console at a safe point repeats nothing" {
+  var log = KernelLog.new(4, 32, [Allowances {}])
+  log.append(task, "before")
+  context = log.panic_on(0, "stop")
+  owner = log.turn(0, :panic)
+  expect log.start_sending(owner, 5) == "#0 be"
+  expect log.end_chunk(owner) is none
+  expect log.seize_and_print(context) == "fore\n#1 stop\n"
+  expect log.begin_chunk(owner, 9) is :over
+}
+
 test "a panic seizes the console from a stuck owner, and repeats its line" {
   var log = KernelLog.new(4, 32, [Allowances {}])
   log.append(task, "before")

@@ -1,10 +1,11 @@
 // Several contexts take their steps in a random order, through the public calls alone. Any of them
 // may stall at any step. The rules are checked against what the devices were given.
-import anylog { Allowances, Context, KernelLog, Reservation, Turn, Urgency }
+import anylog { Allowances, Closed, Context, KernelLog, Reservation, Turn, Urgency }
 import random
 
 const allowances = Allowances { background: 40, task: 11, interrupt: 3, emergency: 25 }
-const limits = [40, 11, 3, 25]  // These are in order of urgency.
+const limits = [40, 11, 3, 25, Int.max_value()]  // These are in order of urgency.
+const restart_notice = "\n** cut off by a panic, printing again **\n"
 const console_count = 2
 
 type Printer { turn: Turn, console: Size, sent: Int = 0, is_sending: Bool = false }
@@ -16,6 +17,7 @@ type World {
   devices: List<List<u8>> = List.filled(console_count, List<u8>()),
   committed: List<Text> = [],
   attempts: Int = 0,
+  cut_off: Set<Size> = Set(),  // The consoles that were seized in the middle of a chunk.
 }
 
 fn World.new(capacity: Size) -> World {
@@ -164,7 +166,7 @@ test "the rules hold however the contexts are interleaved" (seed: u64, capacity:
 
 // Drops the part of a line that went out before a panic printed all of it again.
 fn without_repeats(output: Str) -> Text {
-  (before, repeated) = output.cut_text("\n** cut off by a panic, printing again **\n")
+  (before, repeated) = output.cut_text(restart_notice)
   after = repeated else return before
   for start in 0..before.size {
     is_line_start = start == 0 or before[start - 1] == '\n'
@@ -193,5 +195,82 @@ test "a panic at any moment reaches every console" (seed: u64, capacity: Capacit
     output = without_repeats(world.devices[console].utf8_lossy())
     expect output.ends_with(" halt\n")
     world.expect_exact_output(console, output)
+  }
+}
+
+// Returns the actor that the panic runs as.
+fn World.start_panic(edit self, cpu: Size) -> Int {
+  context = @log.start_panic(cpu) else panic("this is the first panic")
+  @log.append(context, "halt")
+  @attempts += 1
+  @committed.push("halt")
+  @actors.push(Actor { context })
+  @actors.size - 1
+}
+
+// A context that the panic hasn't stopped tries everything, and can only finish its chunk.
+fn World.step_shut_out(edit self, who: Int) {
+  edit actor = @actors[who]
+  if actor.draft is some((reservation, _)) {
+    expect @log.write(reservation, " late") fails Closed {}
+    expect @log.commit(reservation) fails Closed {}
+    expect @log.abandon(reservation) fails Closed {}
+  }
+
+  expect @log.append(actor.context, "late") fails :panicking
+  for console in 0..console_count { expect @log.request_turn(console, actor.context) is none }
+
+  edit printer = actor.printer else return
+  if printer.is_sending { expect @log.end_chunk(printer.turn) is not none }
+  printer.is_sending = false
+  expect @log.begin_chunk(printer.turn, 1) is :over
+}
+
+fn World.seize(edit self, who: Int, console: Size) {
+  turn = @log.seize(console, @actors[who].context) else return
+  for edit actor in @actors {
+    edit printer = actor.printer else continue
+    if printer.console == console and printer.is_sending {
+      @cut_off.add(console)
+      printer.is_sending = false
+      expect @log.end_chunk(printer.turn) == :taken_over
+    }
+  }
+
+  @actors[who].printer = Printer { turn, console }
+}
+
+test "a panic gets through while the others go on trying" (
+  seed: u64,
+  capacity: Capacity,
+  steps: u8,
+) {
+  var world = World.new(capacity), rng = random.new(~seed)
+  world.shuffle(seed, steps)
+
+  panicker = world.start_panic(rng.below(3))
+  for _ in 0..rng.below(120) {
+    if rng.below(3) > 0 {
+      world.step_shut_out(rng.below(panicker))
+    } else if world.actors[panicker].printer is not none {
+      world.step_printer(panicker, 1 + rng.below(12), rng.below(8) == 0)
+    } else if rng.below(4) > 0 {
+      world.request(panicker, rng.below(console_count))
+    } else {
+      world.seize(panicker, rng.below(console_count))
+    }
+  }
+
+  // The panic may still be waiting for a console, or own it at a safe point, when it seizes it.
+  if world.actors[panicker].printer?.is_sending == true { world.step_printer(panicker, 1, false) }
+  for console in 0..console_count {
+    world.actors[panicker].printer = none
+    world.seize(panicker, console)
+    while world.actors[panicker].printer is not none { world.step_printer(panicker, 7, false) }
+
+    output = world.devices[console].utf8_lossy()
+    expect output.count(restart_notice) == if world.cut_off.has(console) { 1 } else { 0 }
+    expect output.ends_with(" halt\n")
+    world.expect_exact_output(console, without_repeats(output))
   }
 }
