@@ -55,6 +55,12 @@ pub type KernelLog { records: Records, consoles: List<Outlet>, panic_cpu: Size? 
     every console in 0..@consoles.size { @duty(console).kept_urgency((old self).duty(console)) }
   }
 
+  // Only start_panic begins a panic. Nothing ends one, or brings back a turn that it dismissed.
+  claim every pub method except [start_panic] { @panic_cpu == old @panic_cpu }
+  claim every pub method {
+    every console in 0..@consoles.size { @duty(console).kept_dismissals((old self).duty(console)) }
+  }
+
   // Only its owner or a panic can end a chunk.
   claim every pub method except [end_chunk, seize, print] {
     every console in 0..@consoles.size {
@@ -75,6 +81,11 @@ pub spec fn KernelLog.has_issued(self, turn: Turn) -> Bool {
 
 pub spec fn KernelLog.bytes_left(self, turn: Turn) -> Int {
   @duty(turn.console).bytes_left(turn.ticket)
+}
+
+// Whether the turn is over, or has only its chunk in flight to finish.
+pub spec fn KernelLog.is_dismissed(self, turn: Turn) -> Bool {
+  @duty(turn.console).is_dismissed(turn.ticket)
 }
 
 // Allocates room for `capacity` records of up to `record_size` bytes each. There's a console for
@@ -188,6 +199,10 @@ pub fn KernelLog.request_turn(edit self, console: Size, context: Context) -> Tur
       and @bytes_left(turn) == allowances.of(context.urgency)
   }
 
+  claim if @is_panicking() and context.urgency != :panic {
+    result is none and identical(self, old self)
+  }
+
   // The console is taken exactly when the context is more urgent, and the owner is at a safe point.
   claim if before.owner is some(owner)
       and (old self).has_backlog(console)
@@ -213,6 +228,7 @@ pub fn KernelLog.is_sending(self, turn: Turn) -> Bool {
 // The smaller max_size is, the sooner an emergency can take over.
 pub fn KernelLog.begin_chunk(edit self, turn: Turn, max_size: Size) -> Step {
   require max_size >= 1, not @is_sending(turn)
+  claim (result == :over) == (old self).is_dismissed(turn)
   claim (result == :send) == (old self).duty(turn.console).is_owner(turn.ticket)
   claim if result == :send {
     1 <= @chunk(turn).size <= max_size
@@ -269,6 +285,15 @@ pub fn KernelLog.print(edit self, console: Size, context: Context, send: fn([u8]
 // Half-written records are abandoned, and other turns end at their next safe point. A CPU may panic
 // again inside its own panic, but if another CPU panicked first, this returns none.
 pub fn KernelLog.start_panic(edit self, cpu: Size) -> Context? {
+  claim if old @panic_cpu is some(first) and first != cpu {
+    result is none and identical(self, old self)
+  } else {
+    result == Context { cpu, urgency: :panic }
+      and @panic_cpu == cpu
+      and @records.open_count() == 0
+      and every turn: Turn { @is_dismissed(turn) }
+  }
+
   if @panic_cpu is some(first) and first != cpu { return none }
   @panic_cpu = cpu
   @records.abandon_all()

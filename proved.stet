@@ -19,6 +19,8 @@ pub type Event =
 fn apply(edit log: KernelLog, event: Event, watched: Turn) -> Size {
   proved require log.has_issued(watched)
   claim log.has_issued(watched), log.bytes_left(watched) + result <= (old log).bytes_left(watched)
+  claim if (old log).is_dismissed(watched) { log.is_dismissed(watched) and result == 0 }
+  claim if (old log).is_panicking() { log.is_panicking() }
   claim never allocates
   claim terminates
 
@@ -71,6 +73,30 @@ pub fn bytes_in_one_turn(
   }
 
   total
+}
+
+// Whatever anybody does once a panic has begun, no earlier turn begins another chunk, and no other
+// context gets a new turn. This holds for the turns of an outer panic too.
+pub fn panic_shuts_others_out(
+  edit log: KernelLog,
+  cpu: Size,
+  earlier: Turn,
+  events: [Event],
+  console: Size,
+  other: Context,
+) -> Bool {
+  require console < log.console_count(), other.urgency != :panic
+  proved require log.has_issued(earlier)
+  claim result
+
+  if log.start_panic(cpu) is none { return true }
+  for event in events {
+    invariant log.is_panicking() and log.has_issued(earlier) and log.is_dismissed(earlier)
+
+    if apply(edit log, event, earlier) > 0 { return false }
+  }
+
+  log.request_turn(console, other) is none
 }
 
 // Whatever state the log is in, a panic can store its message, and then take any console to print.

@@ -37,6 +37,10 @@ pub type Duty {
     @in_flight > 0
   }
 
+  // Only an owner is ever recalled, and it lasts just as long as its chunk.
+  claim if @owner is some(owner) and owner.is_recalled { @in_flight > 0 }
+  claim if @waiter is some(waiter) { not waiter.is_recalled }
+
 pub spec fn rank(holder: Holder) -> Int { Int(holder.context.urgency) }
 
 // What a turn may still print. It's 0 for one that's over.
@@ -49,6 +53,16 @@ pub spec fn Duty.bytes_left(self, ticket: Int) -> Int {
 pub spec fn Duty.gave_nothing_back(self, before: Duty) -> Bool {
   @next_ticket >= before.next_ticket
     and every ticket in 0..before.next_ticket { @bytes_left(ticket) <= before.bytes_left(ticket) }
+}
+
+// The turn is over, or has only its chunk in flight to finish.
+pub spec fn Duty.is_dismissed(self, ticket: Int) -> Bool {
+  if @owner is some(owner) and owner.ticket == ticket { return owner.is_recalled }
+  if @waiter is some(waiter) { waiter.ticket != ticket } else { true }
+}
+
+pub spec fn Duty.kept_dismissals(self, before: Duty) -> Bool {
+  every ticket in 0..before.next_ticket { not before.is_dismissed(ticket) or @is_dismissed(ticket) }
 }
 
 // The console didn't go straight from its owner to a less urgent context.
