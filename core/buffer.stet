@@ -8,10 +8,13 @@ pub fn Buffer.new(capacity: Size) -> Buffer {
 
 pub fn Buffer.bytes(self) -> [u8] { @memory[..@size] }
 
+pub spec fn Buffer.capacity(self) -> Int { @memory.size }
+
 pub fn Buffer.room(self) -> Size { @memory.size - @size }
 
 pub fn Buffer.extend(edit self, bytes: [u8]) {
   require bytes.size <= @room()
+  claim @bytes() == (old self).bytes() + bytes, @capacity() == (old self).capacity()
 
   @memory[@size..@size + bytes.size].copy_from(bytes)
   @size += bytes.size

@@ -15,12 +15,35 @@ Closed is Shown {
   fn text(self) -> Text { "the reservation is no longer open" }
 }
 
-pub type Record { text: Buffer, pub readonly is_truncated: Bool = false }
+pub type Record {
+  text: Buffer,
+  pub readonly is_truncated: Bool = false,
+  pub readonly written: ProofOnly<List<u8>> = proof_only([]),  // All that its writer gave it.
+}
+  // However the text was split into writes, it's kept whole if it fits. Otherwise it's marked, and
+  // loses only what's past the end, along with any character that the end falls in.
+  claim @is_truncated == (@written.size > @text.capacity())
+  claim if @is_truncated {
+    @text.bytes() == @written[..@text.capacity()].trim_partial_char()
+  } else {
+    @text.bytes() == @written
+  }
+
+pub spec fn Record.capacity(self) -> Int { @text.capacity() }
 
 pub fn Record.bytes(self) -> [u8] { @text.bytes() }
 
+fn Record.clear(edit self) {
+  @text.truncate(0)
+  @is_truncated = false
+  @written = proof_only([])
+}
+
 // Keeps as much as fits. Nothing is added after a cut, since that would hide a gap in the text.
 fn Record.extend(edit self, bytes: [u8]) {
+  claim @written == old @written + bytes, @capacity() == old @capacity()
+
+  @written = proof_only(@written + bytes)
   if @is_truncated { return }
   @is_truncated = bytes.size > @text.room()
   @text.extend(bytes.first_items(@text.room()))
@@ -37,6 +60,7 @@ pub type Records {
   queue: List<Size>,  // A ring of the committed slots, with the oldest at head.
   head: Size = 0,
   next_ticket: Size = 0,
+  pub readonly record_size: ProofOnly<Size>,
 
   // The records that are still stored have the sequence numbers first..next.
   pub readonly first: Size = 0,
@@ -49,6 +73,13 @@ pub type Records {
     @queue.size == @slots.size,
     @head < @slots.size,
     @first <= @next
+
+  claim every slot in @slots { slot.record.capacity() == @record_size }
+  claim every pub method { @record_size == old @record_size }
+
+  claim every slot in @slots {
+    if slot.status is :open(ticket) { ticket < @next_ticket }
+  }
 
   // Every slot is open, on the stack or in the queue, and only one of those.
   claim @open_count() + @vacant_count + (@next - @first) == @slots.size
@@ -81,6 +112,10 @@ pub type Records {
     }
   }
 
+pub spec fn Records.capacity(self) -> Int { @slots.size }
+
+pub spec fn Records.is_full(self) -> Bool { @open_count() + (@next - @first) == @capacity() }
+
 pub spec fn Records.open_count(self) -> Int { @slots.count(slot => slot.status is :open(_)) }
 
 spec fn Records.slot_of(self, sequence: Int) -> Int {
@@ -88,12 +123,22 @@ spec fn Records.slot_of(self, sequence: Int) -> Int {
   @queue.get(if place < @queue.size { place } else { place - @queue.size }) else 0
 }
 
+// What has been written under a reservation, or none if it isn't open.
+pub spec fn Records.draft(self, reservation: Reservation) -> List<u8>? {
+  if @is_open(reservation) { @slots[reservation.slot].record.written } else { none }
+}
+
+// Whether the reservation was given out, and has since been committed or abandoned.
+pub spec fn Records.has_closed(self, reservation: Reservation) -> Bool {
+  reservation.ticket < @next_ticket and not @is_open(reservation)
+}
+
 // Each call of reserve adds one to this, and nothing else changes it.
 pub spec fn Records.attempts(self) -> Int { @next + @lost + @open_count() }
 
 pub fn Records.new(capacity: Size, record_size: Size) -> Records {
   require capacity >= 1
-  claim result.attempts() == 0
+  claim result.attempts() == 0, result.record_size == record_size
 
   empty = Slot { status: :vacant, record: Record { text: Buffer.new(record_size) } }
   Records {
@@ -101,6 +146,7 @@ pub fn Records.new(capacity: Size, record_size: Size) -> Records {
     vacant: List.filled_by(capacity, slot => Size(slot)),
     vacant_count: capacity,
     queue: List.filled(capacity, Size(0)),
+    record_size: proof_only(record_size),
   }
 }
 
@@ -108,9 +154,7 @@ pub fn Records.new(capacity: Size, record_size: Size) -> Records {
 pub fn Records.reserve(edit self) -> Reservation? {
   claim @attempts() == old @attempts() + 1, @next == old @next
   claim (result is none) == (old @open_count() == @slots.size)
-  claim if result is some(opened) {
-    @is_open(opened) and @slots[opened.slot].record.bytes() == []
-  }
+  claim if result is some(opened) { @draft(opened) == some([]) }
 
   // It only overwrites a record if there's no other room.
   claim @first == old @first or (@first == old @first + 1 and old @vacant_count == 0)
@@ -132,8 +176,7 @@ pub fn Records.reserve(edit self) -> Reservation? {
   @next_ticket += 1
   edit slot = @slots[index]
   slot.status = :open(ticket)
-  slot.record.text.truncate(0)
-  slot.record.is_truncated = false
+  slot.record.clear()
   Reservation { slot: index, ticket }
 }
 
@@ -144,9 +187,7 @@ pub fn Records.is_open(self, reservation: Reservation) -> Bool {
 pub fn Records.write(edit self, reservation: Reservation, bytes: [u8]) fails Closed {
   claim fails == not (old self).is_open(reservation)
   claim @attempts() == old @attempts(), @next == old @next, @lost == old @lost
-  claim if succeeds and not @slots[reservation.slot].record.is_truncated {
-    @slots[reservation.slot].record.bytes() == old @slots[reservation.slot].record.bytes() + bytes
-  }
+  claim if old @draft(reservation) is some(text) { @draft(reservation) == some(text + bytes) }
 
   claim every index in 0..@slots.size {
     index == reservation.slot or identical(@slots[index], old @slots[index])

@@ -97,3 +97,23 @@ test "the storage agrees with a plain list" (capacity: Capacity, steps: List<Ste
     expect records.texts() == stored and records.next == committed and records.lost == lost
   }
 }
+
+type RecordSize = Int where 0 <= it <= 12
+
+test "a record keeps as many whole characters as fit, however they're split into writes" (
+  record_size: RecordSize,
+  text: Text,
+  write_size: Capacity,
+) {
+  var records = Records.new(1, record_size), kept = ""
+  reservation = records.open("")
+  for part in text.bytes.chunks(write_size) { records.write(reservation, part) }
+  record = records.get(records.commit(reservation))
+
+  for char in text.chars {
+    if kept.size + char.utf8_size() > record_size { break }
+    kept.push_char(char)
+  }
+
+  expect record.bytes() == kept.bytes and record.is_truncated == (kept != text)
+}
