@@ -69,3 +69,11 @@ test "the longest line fits" {
   line.add_record(edit longest, 1 << 56, records.get(0))
   expect longest.bytes().ends_with(`\x7f`.repeat(8) + " [truncated]\n")
 }
+
+test "a report's numbers are written in decimal" (missed: Size) {
+  total = each(Size(0), 9, 10, 99, 100, 1 << 56)
+  var buffer = Buffer.new(line.max_size(0))
+  line.add_report(edit buffer, missed, total)
+  noun = if missed == 1 { "record" } else { "records" }
+  expect buffer.bytes().utf8_lossy() == "** missed {missed} {noun}, {total} in all **\n"
+}
