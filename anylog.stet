@@ -71,6 +71,29 @@ pub type KernelLog { records: Records, consoles: List<Outlet>, panic_cpu: Size? 
     }
   }
 
+  // A chunk is the start of what the console has left of its line.
+  claim every outlet in @consoles { outlet.duty.in_flight <= outlet.cursor.unsent().size }
+
+  // Only printing moves a console, so a line that it has begun outlasts its record and its owner.
+  claim every pub method except [begin_chunk, end_chunk, seize, print] {
+    @consoles.size == old @consoles.size and every console, outlet in @consoles {
+      identical(outlet.cursor, old @consoles[console].cursor)
+        and outlet.duty.in_flight == old @consoles[console].duty.in_flight
+    }
+  }
+
+  // The line that a panic would repeat is the one that the console began last.
+  claim every pub method except [begin_chunk, print] {
+    @consoles.size == old @consoles.size and every console, outlet in @consoles {
+      outlet.cursor.whole_line() == old @consoles[console].cursor.whole_line()
+    }
+  }
+
+  // Printing doesn't touch the records.
+  claim every pub method except [reserve, write, commit, abandon, append, start_panic] {
+    identical(@records, old @records)
+  }
+
   // No call adds to what a turn may print, or passes a console to a less urgent context.
   claim every pub method {
     @consoles.size == old @consoles.size and every console in 0..@consoles.size {
@@ -128,6 +151,20 @@ pub spec fn KernelLog.holds(self, sequence: Size, text: [u8]) -> Bool {
   @records.first <= sequence < @records.next and @records.get(sequence).written == text
 }
 
+// All the bytes that the console has left to print, if nothing more is logged: the rest of its
+// line, a report of what it has missed, and then each committed record that it hasn't begun, in
+// order.
+pub spec fn KernelLog.backlog(self, console: Int) -> [u8] {
+  outlet = @consoles.get(console) else return []
+  outlet.cursor.backlog(@records)
+}
+
+spec fn KernelLog.left_other_consoles(self, before: KernelLog, own: Int) -> Bool {
+  @consoles.size == before.consoles.size and every console, outlet in @consoles {
+    console == own or identical(outlet, before.consoles[console])
+  }
+}
+
 // Allocates room for `capacity` records of up to `record_size` bytes each. There's a console for
 // each item of `consoles`, and they're numbered from 0.
 pub fn KernelLog.new(capacity: Size, record_size: Size, consoles: [Allowances]) -> KernelLog {
@@ -136,6 +173,7 @@ pub fn KernelLog.new(capacity: Size, record_size: Size, consoles: [Allowances]) 
   claim result.console_count() == consoles.size
   claim every console, allowances in consoles { result.allowances(console) == allowances }
   claim result.records.attempts() == 0, not result.is_panicking()
+  claim every console in 0..consoles.size { result.backlog(console) == [] }
 
   KernelLog {
     records: Records.new(capacity, record_size),
@@ -149,6 +187,9 @@ pub fn KernelLog.is_panicking(self) -> Bool { @panic_cpu is not none }
 pub fn KernelLog.is_valid_context(self, context: Context) -> Bool {
   context.urgency != :panic or @panic_cpu == context.cpu
 }
+
+// A turn has to come from this log. This is as much of that as can be told from the turn.
+pub fn KernelLog.is_valid_turn(self, turn: Turn) -> Bool { turn.console < @console_count() }
 
 fn KernelLog.is_shut_out(self, context: Context) -> Bool {
   @is_panicking() and context.urgency != :panic
@@ -241,6 +282,7 @@ pub fn KernelLog.console_count(self) -> Size { @consoles.size }
 // Says whether the console has anything left to print.
 pub fn KernelLog.has_backlog(self, console: Size) -> Bool {
   require console < @console_count()
+  claim result == (@backlog(console).size > 0)
 
   // A console that has caught up has printed or reported every record that isn't being written.
   claim if not result {
@@ -308,18 +350,27 @@ pub fn KernelLog.request_turn(edit self, console: Size, context: Context) -> Tur
 
 // Says whether the turn is between begin_chunk and end_chunk, and so isn't at a safe point.
 pub fn KernelLog.is_sending(self, turn: Turn) -> Bool {
+  require @is_valid_turn(turn)
+
   @consoles[turn.console].duty.is_sending(turn.ticket)
 }
 
 // On :send, give the device `chunk(turn)`, and then call end_chunk. On :wait, try again or leave.
 // The smaller max_size is, the sooner an emergency can take over.
 pub fn KernelLog.begin_chunk(edit self, turn: Turn, max_size: Size) -> Step {
-  require max_size >= 1, not @is_sending(turn)
+  require max_size >= 1, @is_valid_turn(turn), not @is_sending(turn)
   claim (result == :over) == (old self).is_dismissed(turn)
   claim (result == :send) == (old self).duty(turn.console).is_owner(turn.ticket)
   claim if result == :send {
     1 <= @chunk(turn).size <= max_size
       and @bytes_left(turn) == (old self).bytes_left(turn) - @chunk(turn).size
+  }
+
+  claim @backlog(turn.console) == old @backlog(turn.console)
+  claim @left_other_consoles(old self, turn.console)
+  claim result == :send or identical(self, old self)
+  claim if result == :send {
+    @consoles[turn.console].cursor.went_on_from(old @consoles[turn.console].cursor, @records)
   }
 
   edit outlet = @consoles[turn.console]
@@ -333,13 +384,21 @@ pub fn KernelLog.begin_chunk(edit self, turn: Turn, max_size: Size) -> Step {
 
 // Returns the bytes that the turn has to send now. There are none unless it's sending.
 pub fn KernelLog.chunk(self, turn: Turn) -> [u8] {
+  require @is_valid_turn(turn)
+  claim result.is_prefix_of(@backlog(turn.console)), (result.size > 0) == @is_sending(turn)
+
   outlet = @consoles[turn.console]
   outlet.cursor.unsent()[..if @is_sending(turn) { outlet.duty.in_flight } else { 0 }]
 }
 
 // Reports that the chunk has gone out. Returns how the turn ended, or none if it goes on.
 pub fn KernelLog.end_chunk(edit self, turn: Turn) -> ignorable Ending? {
+  require @is_valid_turn(turn)
   claim (old self).duty(turn.console).is_owner(turn.ticket) or identical(self, old self)
+
+  // The chunk leaves the backlog, and nothing else does.
+  claim (old self).chunk(turn) + @backlog(turn.console) == old @backlog(turn.console)
+  claim @left_other_consoles(old self, turn.console), not @is_sending(turn)
 
   edit outlet = @consoles[turn.console]
   if not outlet.duty.is_owner(turn.ticket) { return :taken_over }
@@ -350,7 +409,7 @@ pub fn KernelLog.end_chunk(edit self, turn: Turn) -> ignorable Ending? {
 
 // Stops waiting, or ends a turn early. It does nothing if the turn is already over.
 pub fn KernelLog.leave(edit self, turn: Turn) {
-  require not @is_sending(turn)
+  require @is_valid_turn(turn), not @is_sending(turn)
 
   @consoles[turn.console].duty.leave(turn.ticket)
 }
@@ -393,6 +452,20 @@ pub fn KernelLog.start_panic(edit self, cpu: Size) -> Context? {
 // if there's nothing to print.
 pub fn KernelLog.seize(edit self, console: Size, context: Context) -> Turn? {
   require console < @console_count(), context.urgency == :panic, @is_valid_context(context)
+
+  // It starts the line again exactly when a chunk was in flight, and skips nothing.
+  spec before = old @consoles[console]
+
+  claim (result is none) == (old @backlog(console) == [])
+  claim @left_other_consoles(old self, console)
+  claim @backlog(console)
+    == if before.duty.in_flight == 0 {
+      old @backlog(console)
+    } else {
+      cursor.restart_notice.bytes
+        + before.cursor.whole_line()
+        + (old @backlog(console))[before.cursor.unsent().size..]
+    }
 
   if not @has_backlog(console) { return none }
   edit outlet = @consoles[console]

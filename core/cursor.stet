@@ -6,7 +6,7 @@ import ./buffer { Buffer }
 import ./line
 import ./records { Records }
 
-const restart_notice = "\n** cut off by a panic, printing again **\n"
+pub const restart_notice = "\n** cut off by a panic, printing again **\n"
 
 pub type Cursor {
   line: Buffer,         // This always begins with restart_notice, which is normally skipped.
@@ -22,9 +22,46 @@ pub type Cursor {
 } where sent <= line.size
   // Every record that it has gone past was either printed or reported.
   claim @printed + @missed == @position + @lost_seen
+  claim restart_notice.size <= @line.size and @line.bytes()[..restart_notice.size] == restart_notice
 
 pub spec fn Cursor.follows(self, records: Records) -> Bool {
   @position <= records.next and @lost_seen <= records.lost
+}
+
+// The line that's being printed, from its first byte.
+pub spec fn Cursor.whole_line(self) -> [u8] { @line.bytes()[restart_notice.size..] }
+
+// The oldest record that's still stored, and that the console hasn't begun.
+pub spec fn Cursor.next_sequence(self, records: Records) -> Int { max(@position, records.first) }
+
+// Whatever came before that record and wasn't printed has been missed, and so has each lost record.
+pub spec fn Cursor.next_report(self, records: Records) -> [u8] {
+  total = @next_sequence(records) + records.lost - @printed
+  if total > @missed { line.report_line(total - @missed, total) } else { [] }
+}
+
+// All that the console has left to print, if nothing more is logged.
+pub spec fn Cursor.backlog(self, records: Records) -> [u8] {
+  @unsent() + @next_report(records) + lines_from(records, @next_sequence(records))
+}
+
+pub spec fn line_of(records: Records, sequence: Int) -> [u8] {
+  record = records.stored(sequence) else return []
+  line.record_line(sequence, record.bytes(), record.is_truncated)
+}
+
+pub spec fn lines_from(records: Records, sequence: Int) -> [u8] {
+  decreases records.next - sequence
+
+  if sequence >= records.next { return [] }
+  line_of(records, sequence) + lines_from(records, sequence + 1)
+}
+
+// It's still on the line that it had begun, or else at the start of the one that was due.
+pub spec fn Cursor.went_on_from(self, before: Cursor, records: Records) -> Bool {
+  if before.unsent().size > 0 { return identical(self, before) }
+  due = before.next_report(records) + line_of(records, before.next_sequence(records))
+  @unsent() == due and @whole_line() == due
 }
 
 pub fn Cursor.new(record_size: Size) -> Cursor {
@@ -35,6 +72,7 @@ pub fn Cursor.new(record_size: Size) -> Cursor {
 
 pub fn Cursor.has_backlog(self, records: Records) -> Bool {
   claim if @follows(records) and not result { @printed + @missed == records.next + records.lost }
+  claim if @follows(records) { result == (@backlog(records).size > 0) }
 
   @sent < @line.size or @position < records.next or @lost_seen < records.lost
 }
@@ -61,6 +99,8 @@ pub fn Cursor.refill(edit self, records: Records) {
   claim @position - old @position - (@printed - old @printed)
     <= max(records.first - old @position, 0)
   claim old @printed <= @printed <= old @printed + 1, @position >= old @position
+
+  claim @went_on_from(old self, records), @backlog(records) == old @backlog(records)
 
   if @sent < @line.size { return }
   @sent = restart_notice.size

@@ -123,6 +123,11 @@ spec fn Records.slot_of(self, sequence: Int) -> Int {
   @queue.get(if place < @queue.size { place } else { place - @queue.size }) else 0
 }
 
+// The committed record that has this number, unless it has been overwritten.
+pub spec fn Records.stored(self, sequence: Int) -> Record? {
+  if @first <= sequence < @next { @slots.get(@slot_of(sequence))?.record } else { none }
+}
+
 // What has been written under a reservation, or none if it isn't open.
 pub spec fn Records.draft(self, reservation: Reservation) -> List<u8>? {
   if @is_open(reservation) { @slots[reservation.slot].record.written } else { none }
@@ -246,6 +251,7 @@ fn Records.vacate(edit self, index: Size) {
 
 pub fn Records.get(self, sequence: Size) -> read Record {
   require @first <= sequence < @next
+  claim @stored(sequence) is some(record) and identical(result, record)
 
   @slots[@queue[wrap(@head + sequence - @first, @queue.size)]].record
 }
