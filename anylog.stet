@@ -71,6 +71,11 @@ pub type KernelLog { records: Records, consoles: List<Outlet>, panic_cpu: Size? 
     }
   }
 
+  // Nobody owns a console that has caught up, so an owner always has something to send.
+  claim every outlet in @consoles {
+    outlet.duty.owner is none or outlet.cursor.has_backlog(@records)
+  }
+
   // A chunk is the start of what the console has left of its line.
   claim every outlet in @consoles { outlet.duty.in_flight <= outlet.cursor.unsent().size }
 
@@ -138,6 +143,8 @@ pub spec fn KernelLog.bytes_left(self, turn: Turn) -> Int {
 pub spec fn KernelLog.is_dismissed(self, turn: Turn) -> Bool {
   @duty(turn.console).is_dismissed(turn.ticket)
 }
+
+pub spec fn KernelLog.is_free(self, console: Int) -> Bool { @duty(console).owner is none }
 
 // What has been written under a reservation, or none if it isn't open.
 pub spec fn KernelLog.draft(self, reservation: Reservation) -> List<u8>? {
@@ -311,6 +318,9 @@ pub fn KernelLog.missed(self, console: Size) -> Size {
 pub fn KernelLog.needs_background(self, console: Size) -> Bool {
   require console < @console_count()
 
+  // No line is forgotten. In a panic, the printing is left to the panic itself.
+  claim result == (@backlog(console) != [] and @is_free(console) and not @is_panicking())
+
   not @is_panicking() and @consoles[console].duty.owner is none and @has_backlog(console)
 }
 
@@ -331,6 +341,23 @@ pub fn KernelLog.request_turn(edit self, console: Size, context: Context) -> Tur
   claim if @is_panicking() and context.urgency != :panic {
     result is none and identical(self, old self)
   }
+
+  claim @left_other_consoles(old self, console), result is not none or identical(self, old self)
+
+  // A free console is never refused, and nor is the place of a waiter on a busy one.
+  claim if old @backlog(console) != [] and not @is_shut_out(context) {
+    if before.owner is some(owner) {
+      before.waiter is not none
+        or Int(context.urgency) < duty.rank(owner)
+        or context.cpu == owner.context.cpu
+        or result is not none
+    } else {
+      result is some(turn) and @duty(console).is_owner(turn.ticket)
+    }
+  }
+
+  // Whoever gets a console or waits for one holds a turn, so no console goes to an absent owner.
+  claim if result is some(turn) { @duty(console).holder(turn.ticket)?.context == context }
 
   // The console is taken exactly when the context is more urgent, and the owner is at a safe point.
   claim if before.owner is some(owner)
@@ -400,6 +427,19 @@ pub fn KernelLog.end_chunk(edit self, turn: Turn) -> ignorable Ending? {
   claim (old self).chunk(turn) + @backlog(turn.console) == old @backlog(turn.console)
   claim @left_other_consoles(old self, turn.console), not @is_sending(turn)
 
+  // A turn that ends is told so, and passes the console to its waiter unless nothing is left.
+  spec before = old @duty(turn.console)
+
+  claim (result is none) == @duty(turn.console).is_owner(turn.ticket)
+  claim if before.is_owner(turn.ticket) {
+    result == before.ending(@backlog(turn.console) != []) and match result {
+      none =>
+        @duty(turn.console).waiter == before.waiter and @bytes_left(turn) == old @bytes_left(turn)
+      some(:caught_up) => @is_free(turn.console)
+      some(_) => @duty(turn.console).passed_on(before)
+    }
+  }
+
   edit outlet = @consoles[turn.console]
   if not outlet.duty.is_owner(turn.ticket) { return :taken_over }
 
@@ -410,6 +450,15 @@ pub fn KernelLog.end_chunk(edit self, turn: Turn) -> ignorable Ending? {
 // Stops waiting, or ends a turn early. It does nothing if the turn is already over.
 pub fn KernelLog.leave(edit self, turn: Turn) {
   require @is_valid_turn(turn), not @is_sending(turn)
+  spec before = old @duty(turn.console)
+
+  claim @is_dismissed(turn), @left_other_consoles(old self, turn.console)
+  claim if before.is_owner(turn.ticket) {
+    @duty(turn.console).passed_on(before)
+  } else {
+    @duty(turn.console).owner == before.owner
+      and (before.is_waiter(turn.ticket) or identical(self, old self))
+  }
 
   @consoles[turn.console].duty.leave(turn.ticket)
 }
@@ -417,9 +466,25 @@ pub fn KernelLog.leave(edit self, turn: Turn) {
 // Takes a whole turn without waiting, for a caller that no other context can interrupt meanwhile.
 pub fn KernelLog.print(edit self, console: Size, context: Context, send: fn([u8])) {
   require console < @console_count(), @is_valid_context(context)
+  spec backlog = old @backlog(console)
+  spec allowance = (old self).allowances(console).of(context.urgency)
+
+  // On a free console, it prints as much as it's allowed to, and leaves the console free.
+  claim if (old self).is_free(console) and not @is_shut_out(context) {
+    @backlog(console) == backlog[min(allowance, backlog.size)..] and @is_free(console)
+  }
 
   turn = @request_turn(console, context) else return
   while @begin_chunk(turn, 1 << 56) is :send {
+    invariant @has_issued(turn) and not @is_sending(turn) and @bytes_left(turn) <= allowance
+    invariant if old @is_free(console) {
+      @duty(console).waiter is none
+        and (@is_free(console) or not @is_dismissed(turn))
+        and @backlog(console) == backlog[min(allowance - @bytes_left(turn), backlog.size)..]
+    }
+
+    decreases @bytes_left(turn)
+
     send(@chunk(turn))
     @end_chunk(turn)
   }

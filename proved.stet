@@ -109,3 +109,19 @@ pub fn panic_gets_through(edit log: KernelLog, cpu: Size, text: [u8], console: S
   turn = log.seize(console, context) else return false
   log.begin_chunk(turn, 1) == :send
 }
+
+// No line is forgotten: whatever state the log is in, the background task's loop comes to an end,
+// and then the console has caught up, or has an owner, or is left to a panic.
+pub fn background_catches_up(edit log: KernelLog, console: Size, cpu: Size) {
+  require console < log.console_count()
+  claim terminates
+  claim if (old log).is_free(console) and not (old log).is_panicking() {
+    log.backlog(console) == []
+  }
+
+  while log.needs_background(console) {
+    decreases log.backlog(console).size
+
+    log.print(console, Context { cpu, urgency: :background }, _ => {})
+  }
+}

@@ -43,6 +43,12 @@ pub type Duty {
 
 pub spec fn rank(holder: Holder) -> Int { Int(holder.context.urgency) }
 
+// The owner or the waiter that has this ticket.
+pub spec fn Duty.holder(self, ticket: Int) -> Holder? {
+  if @owner is some(owner) and owner.ticket == ticket { return owner }
+  if @waiter is some(waiter) and waiter.ticket == ticket { waiter } else { none }
+}
+
 // What a turn may still print. It's 0 for one that's over.
 pub spec fn Duty.bytes_left(self, ticket: Int) -> Int {
   if @owner is some(owner) and owner.ticket == ticket { return owner.bytes_left }
@@ -74,9 +80,24 @@ pub spec fn Duty.kept_urgency(self, before: Duty) -> Bool {
   }
 }
 
+// The waiter, if there was one, now owns the console with all of its allowance. If not, it's free.
+pub spec fn Duty.passed_on(self, before: Duty) -> Bool {
+  @owner == before.waiter and @waiter is none
+}
+
 // Whoever owned the console still does.
 pub spec fn Duty.kept_owner(self, before: Duty) -> Bool {
   if before.owner is some(owner) { @is_owner(owner.ticket) } else { true }
+}
+
+// How the owner's turn ends at its next safe point, or none if it goes on.
+pub spec fn Duty.ending(self, has_backlog: Bool) -> Ending? {
+  owner = @owner else return none
+  if not has_backlog { return :caught_up }
+  if owner.is_recalled { return :taken_over }
+  if @waiter is some(waiter) and rank(waiter) > rank(owner) { return :taken_over }
+  if owner.bytes_left > 0 { return none }
+  if @waiter is none { :left_to_background } else { :passed_to_waiter }
 }
 
 pub fn Duty.new() -> Duty { Duty {} }
@@ -131,6 +152,7 @@ pub fn Duty.begin_chunk(edit self, wanted: Size) {
 // Reaches a safe point. Returns how the owner's turn ended, or none if it goes on.
 pub fn Duty.end_chunk(edit self, has_backlog: Bool) -> Ending? {
   require @owner is not none
+  claim result == (old self).ending(has_backlog)
 
   owner = @owner else panic("the caller checked for an owner")
   @in_flight = 0

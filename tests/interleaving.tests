@@ -107,7 +107,7 @@ fn World.step_printer(edit self, who: Int, max_size: Size, gives_up: Bool) {
 fn World.shuffle(edit self, seed: u64, steps: Int) {
   var rng = random.new(seed)
   writing_odds = 2 + rng.below(20)
-  for _ in 0..steps {
+  for step in 0..steps {
     who = rng.below(@actors.size)
     if rng.below(writing_odds) == 0 {
       @step_writer(who, rng.below(8) == 0)
@@ -116,6 +116,10 @@ fn World.shuffle(edit self, seed: u64, steps: Int) {
     } else {
       @step_printer(who, 1 + rng.below(12), rng.below(8) == 0)
     }
+
+    // No line is forgotten: unless one of the actors owns a backlog, it calls for the background.
+    console = step % console_count
+    expect @log.needs_background(console) == (@log.has_backlog(console) and @owner(console) is none)
   }
 }
 
