@@ -1,5 +1,7 @@
 // Laws about several calls. This file is only here for its proofs, and users can't import it.
 import ./anylog { Allowances, Context, KernelLog, Reservation, Turn }
+import ./core/cursor { ends_with }
+import ./core/line { record_line }
 
 // There's a case for each step that changes a log.
 pub type Event =
@@ -124,4 +126,45 @@ pub fn background_catches_up(edit log: KernelLog, console: Size, cpu: Size) {
 
     log.print(console, Context { cpu, urgency: :background }, _ => {})
   }
+}
+
+// A panic's message reaches every console. Whatever the others were in the middle of, it stores
+// its message and prints to an end, and the last thing that the device is given is that message.
+pub fn panic_is_printed(
+  edit log: KernelLog,
+  cpu: Size,
+  text: [u8],
+  console: Size,
+  max_size: Size,
+) -> ProofOnly<Bool> {
+  require not log.is_panicking(), console < log.console_count(), max_size >= 1
+  claim terminates
+  claim result
+
+  context = log.start_panic(cpu) else return proof_only(false)
+  sequence = log.append(context, text) catch _ { return proof_only(false) }
+  spec message = if text.size <= log.record_size() {
+    record_line(sequence, text, false)
+  } else {
+    log.line(sequence)
+  }
+
+  turn = log.seize(console, context) else return proof_only(false)
+  spec backlog = log.backlog(console)
+  prove ends_with(backlog, message)
+  spec var sent = List<u8>()
+  while log.begin_chunk(turn, max_size) is :send {
+    invariant log.has_issued(turn) and not log.is_sending(turn)
+    invariant sent + log.backlog(console) == backlog
+    invariant log.backlog(console) == []
+      or sent.size >= 1 << 56
+      or (log.prints_alone(turn) and sent.size + log.bytes_left(turn) >= 1 << 56)
+    decreases log.backlog(console).size
+
+    spec sent += log.chunk(turn)
+    log.end_chunk(turn)
+  }
+
+  // Even a panic's turn ends after 2^56 bytes, which no console could ever print.
+  proof_only(ends_with(sent, message) or sent.size >= 1 << 56)
 }

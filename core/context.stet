@@ -18,7 +18,7 @@ pub data Allowances {
 }
 
 // No console could ever print this much.
-const unlimited: Allowance = 1 << 56
+pub const unlimited: Allowance = 1 << 56
 
 pub fn Allowances.of(self, urgency: Urgency) -> Allowance {
   match urgency {

@@ -57,6 +57,22 @@ pub spec fn lines_from(records: Records, sequence: Int) -> [u8] {
   line_of(records, sequence) + lines_from(records, sequence + 1)
 }
 
+pub spec fn ends_with(bytes: [u8], last: [u8]) -> Bool {
+  last.size <= bytes.size and bytes[bytes.size - last.size..] == last
+}
+
+proof fn newest_line_is_last(records: Records, sequence: Int) {
+  about lines_from
+
+  require sequence < records.next
+
+  claim ends_with(lines_from(records, sequence), line_of(records, records.next - 1))
+
+  decreases records.next - sequence
+
+  if sequence + 1 < records.next { newest_line_is_last(records, sequence + 1) }
+}
+
 // It's still on the line that it had begun, or else at the start of the one that was due.
 pub spec fn Cursor.went_on_from(self, before: Cursor, records: Records) -> Bool {
   if before.unsent().size > 0 { return identical(self, before) }
