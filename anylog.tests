@@ -164,3 +164,14 @@ test "a panic inside a panic still gets both messages out" {
   expect log.seize_and_print(log.panic_on(0, "second"))
     == "\n** cut off by a panic, printing again **\n#0 first\n#1 second\n"
 }
+
+test "the smallest log, and a line with the most escapes, have room in a panic too" {
+  record_size = each(Size(0), 1, 300)
+  var log = KernelLog.new(1, record_size, [Allowances {}])
+  _ = log.reserve(task)
+  context = log.panic_on(0, "\n".repeat(record_size + 1))
+  expect log.start_sending(log.turn(0, :panic), 1) == "*"
+  expect log.seize_and_print(context)
+    == "\n** cut off by a panic, printing again **\n** missed 1 record, 1 in all **\n"
+      + "#0 {`\x0a`.repeat(record_size)} [truncated]\n"
+}

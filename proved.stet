@@ -2,6 +2,7 @@
 import ./anylog { Allowances, Context, KernelLog, Reservation, Turn }
 import ./core/cursor { ends_with }
 import ./core/line { record_line }
+import ./core/ticket { take_ticket }
 
 // There's a case for each step that changes a log.
 pub type Event =
@@ -19,9 +20,12 @@ pub type Event =
 
 // Applies an event, and returns how many bytes it gave the watched turn to send.
 fn apply(edit log: KernelLog, event: Event, watched: Turn) -> Size {
-  proved require log.has_issued(watched)
-  claim log.has_issued(watched), log.bytes_left(watched) + result <= (old log).bytes_left(watched)
-  claim if (old log).is_dismissed(watched) { log.is_dismissed(watched) and result == 0 }
+  claim if (old log).has_issued(watched) {
+    log.has_issued(watched)
+      and log.bytes_left(watched) + result <= (old log).bytes_left(watched)
+      and if (old log).is_dismissed(watched) { log.is_dismissed(watched) and result == 0 }
+  }
+
   claim if (old log).is_panicking() { log.is_panicking() }
   claim never allocates
   claim terminates
@@ -45,6 +49,29 @@ fn apply(edit log: KernelLog, event: Event, watched: Turn) -> Size {
   }
 
   0
+}
+
+// What a caller has to get right. Any reservation will do, and so will a turn that's long over.
+spec fn is_valid(log: KernelLog, event: Event) -> Bool {
+  match event {
+    :write(_, _) | :commit(_) | :abandon(_) | :panic(_) => true
+    :reserve(context) | :append(context, _) => log.is_valid_context(context)
+    :request(console, context) => console < log.console_count() and log.is_valid_context(context)
+    :begin_chunk(turn, size) => log.has_issued(turn) and not log.is_sending(turn) and size >= 1
+    :end_chunk(turn) => log.has_issued(turn)
+    :leave(turn) => log.has_issued(turn) and not log.is_sending(turn)
+    :seize(console, context) => {
+      console < log.console_count() and context.urgency == :panic and log.is_valid_context(context)
+    }
+  }
+}
+
+// Whatever state the log is in, even a panic, a valid step can't itself stop the program.
+pub fn valid_step_returns(edit log: KernelLog, event: Event, watched: Turn) {
+  proved require is_valid(log, event)
+  claim never panics except [take_ticket]
+
+  _ = apply(edit log, event, watched)
 }
 
 // Whatever anybody does after a turn is granted, it's never given more than its allowance to send.
@@ -117,6 +144,8 @@ pub fn panic_gets_through(edit log: KernelLog, cpu: Size, text: [u8], console: S
 pub fn background_catches_up(edit log: KernelLog, console: Size, cpu: Size) {
   require console < log.console_count()
   claim terminates
+  claim never allocates
+  claim never panics except [take_ticket]
   claim if (old log).is_free(console) and not (old log).is_panicking() {
     log.backlog(console) == []
   }
@@ -139,6 +168,7 @@ pub fn panic_is_printed(
 ) -> ProofOnly<Bool> {
   require not log.is_panicking(), console < log.console_count(), max_size >= 1
   claim terminates
+  claim never panics except [take_ticket]
   claim result
 
   context = log.start_panic(cpu) else return proof_only(false)

@@ -25,7 +25,10 @@ pub type Cursor {
   claim restart_notice.size <= @line.size and @line.bytes()[..restart_notice.size] == restart_notice
 
 pub spec fn Cursor.follows(self, records: Records) -> Bool {
-  @position <= records.next and @lost_seen <= records.lost
+  @position <= records.next
+    and @lost_seen <= records.lost
+    and records.record_size <= Size.max_items()
+    and @line.capacity() >= restart_notice.size + line.max_size(records.record_size)
 }
 
 // The line that's being printed, from its first byte.
@@ -81,6 +84,8 @@ pub spec fn Cursor.went_on_from(self, before: Cursor, records: Records) -> Bool 
 }
 
 pub fn Cursor.new(record_size: Size) -> Cursor {
+  require record_size <= Size.max_items()
+
   var buffer = Buffer.new(restart_notice.size + line.max_size(record_size))
   buffer.extend(restart_notice)
   Cursor { line: buffer, sent: buffer.size }

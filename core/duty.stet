@@ -4,6 +4,7 @@
 // only the owner knows, and every other moment is a safe point. One more context may wait: for the
 // end of the turn if it's as urgent as the owner, and for the end of the chunk if it's more urgent.
 import ./context { Allowance, Context }
+import ./ticket { take_ticket }
 
 // Each turn has a ticket of its own, so one that has ended can't be mistaken for a later one.
 pub data Holder { ticket: Size, context: Context, bytes_left: Size, is_recalled: Bool = false }
@@ -136,8 +137,7 @@ pub fn Duty.request(edit self, context: Context, allowance: Allowance) -> Size? 
     :leave => return none
   }
 
-  @next_ticket += 1
-  holder.ticket
+  take_ticket(edit @next_ticket)
 }
 
 // Charges the owner for as many of the wanted bytes as its allowance covers.
@@ -188,8 +188,7 @@ pub fn Duty.recall(edit self) {
 pub fn Duty.seize(edit self, context: Context, allowance: Allowance) -> Size {
   require context.urgency == :panic
 
-  ticket = @next_ticket
-  @next_ticket += 1
+  ticket = take_ticket(edit @next_ticket)
   @owner = Holder { ticket, context, bytes_left: allowance }
   @waiter = none
   @in_flight = 0

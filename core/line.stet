@@ -6,8 +6,8 @@ const escape_size = 4
 const max_digits = 19
 const hex_digits = "0123456789abcdef"
 
-// This covers the fixed words of a report and a record, and three numbers of 19 digits.
-const framing_size = 128
+const report_size = 31 + 2 * max_digits  // The words and the numbers of the longest report.
+const framing_size = 15 + max_digits     // All of a record's line apart from its text.
 
 // A record could use these to forge a line, or to redraw the ones above it.
 const control_bytes = ascii_set_where(byte => (byte < ' ' and byte != '\t') or byte == 0x7f)
@@ -46,11 +46,17 @@ pub proof fn record_is_one_line(sequence: Size, text: [u8], is_truncated: Bool) 
 }
 
 // Returns enough room for one report and one record.
-pub fn max_size(record_size: Size) -> Size { framing_size + escape_size * record_size }
+pub fn max_size(record_size: Size) -> Size {
+  require record_size <= Size.max_items()
+
+  report_size + framing_size + escape_size * record_size
+}
 
 // The running total keeps a report that's repeated in a panic from being counted twice.
 pub fn add_report(edit line: Buffer, missed: Size, total: Size) {
+  proved require line.room() >= report_size
   claim line.bytes() == (old line).bytes() + report_line(missed, total)
+  claim line.room() >= (old line).room() - report_size
 
   line.extend("** missed ")
   add_number(edit line, missed)
@@ -60,6 +66,7 @@ pub fn add_report(edit line: Buffer, missed: Size, total: Size) {
 }
 
 pub fn add_record(edit line: Buffer, sequence: Size, record: Record) {
+  proved require line.room() >= framing_size + escape_size * record.bytes().size
   claim line.bytes()
     == (old line).bytes() + record_line(sequence, record.bytes(), record.is_truncated)
 
@@ -71,7 +78,9 @@ pub fn add_record(edit line: Buffer, sequence: Size, record: Record) {
 }
 
 fn add_number(edit line: Buffer, number: Size) {
+  proved require line.room() >= max_digits
   claim line.bytes() == (old line).bytes() + decimal(number)
+  claim line.room() >= (old line).room() - max_digits
 
   proof number_reads_back(number, 0)  // It has at most 19 digits.
   var digits = [u8(0); max_digits], start = max_digits - 1, rest = number
@@ -89,11 +98,14 @@ fn add_number(edit line: Buffer, number: Size) {
 }
 
 fn add_escaped(edit line: Buffer, text: [u8]) {
+  proved require line.room() >= escape_size * text.size
   claim line.bytes() == (old line).bytes() + escaped(text)
+  claim line.room() >= (old line).room() - escape_size * text.size
 
   var rest = text
   while rest.find_in(control_bytes) is some(at) {
     invariant line.bytes() + escaped(rest) == (old line).bytes() + escaped(text)
+    invariant (old line).room() - line.room() <= escape_size * (text.size - rest.size)
 
     byte = rest[at]
     proof escapes_first_control(rest, at)

@@ -4,6 +4,7 @@
 // committed. So a writer that's interrupted holds up nobody: it keeps one slot, and the rest go
 // around it. When no slot is vacant, the oldest committed record gives up its own.
 import ./buffer { Buffer }
+import ./ticket { take_ticket }
 
 // The right to write one record. The ticket tells it from later uses of the same slot.
 pub type Reservation { slot: Size, ticket: Size }
@@ -80,6 +81,9 @@ pub type Records {
   claim every slot in @slots {
     if slot.status is :open(ticket) { ticket < @next_ticket }
   }
+
+  // Even a refused attempt takes a ticket, so no other count can overflow before the tickets do.
+  claim @next + @lost + @open_count() == @next_ticket
 
   // Every slot is open, on the stack or in the queue, and only one of those.
   claim @open_count() + @vacant_count + (@next - @first) == @slots.size
@@ -164,6 +168,7 @@ pub fn Records.reserve(edit self) -> Reservation? {
   // It only overwrites a record if there's no other room.
   claim @first == old @first or (@first == old @first + 1 and old @vacant_count == 0)
 
+  ticket = take_ticket(edit @next_ticket)
   index = if @vacant_count > 0 {
     @vacant_count -= 1
     @vacant[@vacant_count]
@@ -177,8 +182,6 @@ pub fn Records.reserve(edit self) -> Reservation? {
     return none
   }
 
-  ticket = @next_ticket
-  @next_ticket += 1
   edit slot = @slots[index]
   slot.status = :open(ticket)
   slot.record.clear()
