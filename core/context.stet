@@ -2,6 +2,13 @@
 
 pub type Urgency = background | task | interrupt | emergency | panic
 
+// The claims about who may take a console compare these numbers, so they'd follow any reordering.
+claim Int(Urgency.background)
+  < Int(Urgency.task)
+  < Int(Urgency.interrupt)
+  < Int(Urgency.emergency)
+  < Int(Urgency.panic)
+
 pub fn Urgency.outranks(self, other: Urgency) -> Bool { Int(self) > Int(other) }
 
 // Contexts on one CPU can only run by interrupting each other, so one never waits for another.
