@@ -127,6 +127,59 @@ test "a task doesn't wait behind an emergency" {
   expect outcome.delays[1].total == 1ms
 }
 
+test "the highest interrupt is masked during a chunk, so it takes over at the safe point" {
+  outcome = run(on_two_cpus([
+    Job { name: "task", actions: [:log("routine")] },
+    Job { name: "timer", kind: :interrupt(255), start: 2ms, actions: [:log("tick")] },
+  ]))
+
+  expect turns(outcome.consoles[0])[..2]
+    == [("task", 4, :taken_over), ("timer", 4, :left_to_background)]
+  expect outcome.delays[1].held_up() == 3ms
+}
+
+test "ready jobs run from the highest down, and equal ones in the order that they woke" {
+  outcome = run(on_two_cpus([
+    Job { name: "busy", kind: :nmi, actions: [:work(5ms)] },
+    Job { name: "second task", start: 2ms, actions: [:log("d")] },
+    Job { name: "first task", start: 1ms, actions: [:log("c")] },
+    Job { name: "low", kind: :interrupt(1), start: 3ms, actions: [:log("b")] },
+    Job { name: "high", kind: :interrupt(2), start: 4ms, actions: [:log("a")] },
+  ]))
+
+  expect texts(outcome.consoles[0]) == ["#0 a", "#1 b", "#2 c", "#3 d"]
+}
+
+test "a logger that's refused a slot reports it without waiting for the stalled writer" {
+  jobs = [
+    Job { name: "stalled", actions: [:log("late")] },
+    Job { name: "busy", kind: :interrupt(0), start: 500us, actions: [:work(1s)] },
+    Job { name: "refused", cpu: 1, start: 1ms, actions: [:emergency("no room")] },
+  ]
+
+  output = run(Scenario { ..on_two_cpus(jobs), capacity: 1 }).consoles[0]
+  expect output.lines[0] == Line { time: 33ms, text: "** missed 1 record, 1 in all **" }
+}
+
+test "records are cut at the scenario's size" {
+  jobs = [Job { name: "a", actions: [:log("fits"), :log("too long")] }]
+  expect texts(run(Scenario { ..on_two_cpus(jobs), record_size: 4 }).consoles[0])
+    == ["#0 fits", "#1 too  [truncated]"]
+}
+
+test "each console has its own chunk size, and its own CPU for the background task" {
+  second = Device { ..serial, chunk_size: 10, background_cpu: 1 }
+  jobs = [
+    Job { name: "a", actions: [:log("a line that takes a long time to print"), :work(1s)] },
+    Job { name: "quiet", cpu: 1, start: 18ms, actions: [:work(1ms)] },
+  ]
+
+  // The second console's background task starts at 17 ms, and the first one's has to wait for a.
+  outcome = run(Scenario { ..on_two_cpus(jobs), consoles: [serial, second] })
+  expect outcome.delays[1].held_up() == 9ms
+  expect outcome.consoles.map(output => output.turns[1].time) == [1017ms, 17ms]
+}
+
 const restart_notice = "** cut off by a panic, printing again **"
 
 test "a panic lets another CPU finish its chunk, prints everything, and ends the run" {
@@ -140,6 +193,17 @@ test "a panic lets another CPU finish its chunk, prints everything, and ends the
   expect turns(outcome.consoles[0]) == [("task", 4, :taken_over), ("fault", 15, :caught_up)]
   expect outcome.panicked == "fault" and outcome.elapsed == 20ms
   expect outcome.delays.map(delay => delay.total) == [2ms, 18ms, 0s]
+  expect outcome.delays[0].printing == 1ms
+}
+
+test "a panic that runs out of patience halts the other CPU before it seizes the console" {
+  jobs = [
+    Job { name: "task", actions: [:log("routine")] },
+    Job { name: "fault", cpu: 1, start: 1500us, actions: [:panic("halt")] },
+  ]
+
+  outcome = run(Scenario { ..on_two_cpus(jobs), patience: 1ms })
+  expect texts(outcome.consoles[0]) == ["#0", restart_notice, "#0 routine", "#1 halt"]
 }
 
 test "a panic seizes a console whose owner was interrupted inside a chunk" {
