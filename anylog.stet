@@ -124,17 +124,17 @@ pub type KernelLog { records: Records, consoles: List<Outlet>, panic_cpu: Size? 
     every console in 0..@consoles.size { @duty(console).kept_urgency((old self).duty(console)) }
   }
 
-  // Only start_panic begins a panic. Nothing ends one, or brings back a turn that it dismissed.
-  claim every pub method except [start_panic] { @panic_cpu == old @panic_cpu }
-  claim every pub method {
-    every console in 0..@consoles.size { @duty(console).kept_dismissals((old self).duty(console)) }
-  }
-
   // Only its owner or a panic can end a chunk.
   claim every pub method except [end_chunk, seize, print] {
     every console in 0..@consoles.size {
       (old self).duty(console).in_flight == 0 or @duty(console).kept_owner((old self).duty(console))
     }
+  }
+
+  // Only start_panic begins a panic. Nothing ends one, or brings back a turn that it dismissed.
+  claim every pub method except [start_panic] { @panic_cpu == old @panic_cpu }
+  claim every pub method {
+    every console in 0..@consoles.size { @duty(console).kept_dismissals((old self).duty(console)) }
   }
 
 spec fn KernelLog.duty(self, console: Int) -> Duty { @consoles.get(console)?.duty else Duty.new() }
@@ -384,7 +384,7 @@ pub fn KernelLog.request_turn(edit self, console: Size, context: Context) -> Tur
     }
   }
 
-  // Whoever gets a console or waits for one holds a turn, so no console goes to an absent owner.
+  // The rules on urgency and waiting are applied to the caller's own context.
   claim if result is some(turn) { @duty(console).holder(turn.ticket)?.context == context }
 
   // The console is taken exactly when the context is more urgent, and the owner is at a safe point.

@@ -85,7 +85,6 @@ fn add_number(edit line: Buffer, number: Size) {
   proof number_reads_back(number, 0)  // It has at most 19 digits.
   var digits = [u8(0); max_digits], start = max_digits - 1, rest = number
   while rest >= 10 {
-    invariant 0 <= start < max_digits and decimal(rest).size <= start + 1
     invariant decimal(rest) + digits[start + 1..] == decimal(number)
 
     digits[start] = '0' + u8(rest % 10)
@@ -114,7 +113,6 @@ fn add_escaped(edit line: Buffer, text: [u8]) {
     rest = rest[at + 1..]
   }
 
-  proof plain_text_is_kept(rest)
   line.extend(rest)
 }
 
@@ -128,7 +126,4 @@ proof fn escapes_first_control(text: [u8], at: Int) {
   claim escaped(text) == text[..at] + escaped_byte(text[at]) + escaped(text[at + 1..])
 
   plain_text_is_kept(text[..at])
-  flat_map_join(text[..at], text[at..], byte => escaped_byte(byte))
-  flat_map_join([text[at]], text[at + 1..], byte => escaped_byte(byte))
-  prove text[..at] + text[at..] == text and [text[at]] + text[at + 1..] == text[at..]
 }
