@@ -13,11 +13,14 @@
 5. No line is forgotten: while a console has something to print, somebody owns it or the background task is called for.
 6. A panic's message reaches every console, whatever the other contexts were in the middle of.
 7. Logging never allocates, and never waits for a context that it interrupted.
+8. Once a panic has begun, no other context begins a chunk or gets a turn.
+9. A valid call never stops the program, even in a panic.
 
 ## Other rules
 - Records are numbered and printed in the order that they were committed, and not reserved.
 - A record is missed if it's overwritten before a console begins it, if it's abandoned, or if it's refused because every slot is being written. The last two have no number, so a console reports them with its next line.
 - A panic abandons the records that are half written. Messages from other contexts after that are refused with `:panicking`, and aren't counted, or a stray CPU could keep the panic printing reports forever.
+- During a panic the background task is never called for. The panic takes its place in rule 5, and has to print on every console.
 - The first CPU to panic wins. It may panic again, and the inner panic takes over from the outer one.
 - Text beyond the record size is cut between characters, and its line ends with ` [truncated]`. Control bytes other than tab are printed as `\x0a` and the like, so a record is always one line.
 - A console has at most one waiter. Other loggers leave at once, and so does the waiter if a more urgent context arrives.

@@ -96,15 +96,34 @@ Ended at 28.005 ms.
 A job is a `:task`, an `:interrupt(level)` or an `:nmi`, and its actions are `:work`, `:sleep`, `:log`, `:emergency` and `:panic`. "Held up" is the time that it was ready while its CPU was logging for somebody else, and "worst" is the most that it lost between two sleeps. The same figures are in `run.consoles` and `run.delays`. simulator/scenario.stet lists the settings.
 
 ## What's proved, and what's tested
-These are proved of the log, for calls that return:
-- The storage only lets a committed record be read. It has the text that was written to it, unless it's marked as truncated, and it never changes until it's overwritten.
-- Once a console has caught up, its counts of printed and missed records add up to all the records that were asked for, apart from those still being written and those that a panic shut out. It only skips records that are gone.
+The claims are beside the code, and proved.stet has those about several calls. They hold for any order of steps, as long as no two steps overlap.
+
+**Records**
+- A committed record has the text that `append` or its writes gave it. It's marked as truncated exactly when that didn't fit, and then loses only what's past the end, and any character that the end falls in. Finding that character is left to std, and only tested here.
+- A record never changes once it's committed, and is only overwritten when it's the oldest in a full log. A closed reservation never opens again.
+- A message is only refused when every slot is being written, or in somebody else's panic.
+
+**What a console prints**
+- Each chunk is the next bytes of the console's backlog: the rest of its line, a report of exactly what it has missed, and then the line of each committed record in order. So a half-written record is never printed. A line that's begun is finished even if its record is overwritten, and no text can break its line in two.
+- Nothing is repeated unless a console is seized with a chunk in flight. Then it prints the notice, and that line from its start, along with any report that was in front of it.
+- Once a console has caught up, its counts of printed and missed records add up to all the records that were asked for, apart from those still being written and those that a panic shut out.
+
+**Turns**
 - Outside a panic, a turn is never given more bytes than its allowance, whatever other contexts do meanwhile.
 - A context that asks for a busy console takes it at once exactly when it's more urgent than the owner, the owner is at a safe point, and no panic has shut it out. No step passes a console from its owner to a less urgent context, and only a panic takes one in the middle of a chunk.
 - Nobody waits for a context on their own CPU, or for a more urgent one.
-- Whatever the others were doing, the first panic can store its message, and seize any console to print.
-- No step that changes the log allocates or runs forever.
+- When a turn is spent or left with more to print, the console passes to its waiter, or else is free. Outside a panic, a free console with a backlog calls for the background task and is given to whoever asks. If nothing else runs meanwhile, the background task's loop ends with nothing left to print. It's still up to you to wake that task, and to have each turn go on or leave.
 
-These are only tested, by examples and by random interleavings and scenarios: turning records and counts into the bytes of lines, that every backlog is printed in the end, what a panic prints, `print`'s loop over the steps, and all of the simulator. Indexes and the room in a line's buffer are checked at run time.
+**Panics**
+- Once a panic has begun, no earlier turn begins another chunk, and no other context gets a turn or stores a record.
+- Whatever the others were doing, the first panic can store its message, seize any console and print to an end, and that message is the last thing that the device is given. This is for a panic that has stopped the other CPUs, and has less than 2^56 bytes to print. One that logs more than the log holds before it prints overwrites its own lines, like anybody else.
+
+**Safety**
+- No step that changes the log allocates or runs forever.
+- A valid call can't stop the program, even in a panic: every index, sum and line buffer is proved. The one exception is running out of tickets, after 2^56 messages or 2^56 turns on one console.
+
+**Checked at run time** is whether a call is valid, as each method's `require` says. A call stops the program if it names a console that doesn't exist, makes up a panic's context, seizes outside a panic, asks for an empty chunk, or begins a chunk or leaves while it's sending. `KernelLog.new` needs at least one slot, and enough memory.
+
+**Only tested,** by examples and by random interleavings and scenarios: that `print` hands each chunk to your function, a whole panic that waits for a console or is nested in another, and all of the simulator, including its delays and its waking of the background task. What's proved of `print` is proved for the functions that this package passes to it.
 
 On the machine that it was written on, bench/main.stet stores a 66-byte message in about 16 ns, and stores and prints one in about 70 ns. It simulates a million messages in 7 seconds.
