@@ -359,9 +359,10 @@ pub fn KernelLog.request_turn(edit self, console: Size, context: Context) -> Tur
   spec before = old @duty(console)
   spec allowances = (old self).allowances(console)
 
+  // This is kept short, so that an importer's build can use it for the guards in print.
+  claim if result is some(turn) { turn.console == console }
   claim if result is some(turn) {
-    turn.console == console
-      and @has_issued(turn)
+    @has_issued(turn)
       and not (old self).has_issued(turn)
       and @bytes_left(turn) == allowances.of(context.urgency)
   }
