@@ -65,6 +65,18 @@ test "print doesn't stay behind as a waiter" {
   expect log.end_chunk(owner) == :left_to_background
 }
 
+test "a waiter that ends its empty chunk is told that its turn goes on" {
+  var log = KernelLog.new(4, 32, [Allowances { task: 2 }])
+  log.append(task, "line")
+  (owner, waiter) = (log.turn(0, :task), log.turn(1, :task))
+  expect log.begin_chunk(waiter, 99) is :wait and log.chunk(waiter).is_empty()
+  expect log.end_chunk(waiter) is none
+
+  expect log.start_sending(owner, 99) == "#0"
+  expect log.end_chunk(owner) == :passed_to_waiter
+  expect log.start_sending(waiter, 99) == " l"
+}
+
 test "refused and abandoned records are reported as missed" {
   var log = KernelLog.new(1, 32, [Allowances {}])
   reservation = log.reserve(task)
