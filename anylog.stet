@@ -474,6 +474,7 @@ pub fn KernelLog.end_chunk(edit self, turn: Turn) -> ignorable Ending? {
   }
 
   edit outlet = @consoles[turn.console]
+  if outlet.duty.is_waiter(turn.ticket) { return none }
   if not outlet.duty.is_owner(turn.ticket) { return :taken_over }
 
   outlet.cursor.advance(outlet.duty.in_flight)
