@@ -65,6 +65,18 @@ test "print doesn't stay behind as a waiter" {
   expect log.end_chunk(owner) == :left_to_background
 }
 
+test "print leaves the waiter its place when it can't have the console" {
+  var log = KernelLog.new(4, 32, [Allowances {}])
+  log.append(task, "line")
+  owner = log.turn(0, :task)
+  expect log.start_sending(owner, 2) == "#0"
+  waiter = log.turn(1, :interrupt)
+
+  expect log.output(Context { cpu: 2, urgency: :emergency }) == ""
+  expect log.end_chunk(owner) == :taken_over
+  expect log.start_sending(waiter, 99) == " line\n"
+}
+
 test "a waiter that ends its empty chunk is told that its turn goes on" {
   var log = KernelLog.new(4, 32, [Allowances { task: 2 }])
   log.append(task, "line")
