@@ -503,9 +503,12 @@ pub fn KernelLog.print(edit self, console: Size, context: Context, send: fn([u8]
   spec backlog = old @backlog(console)
   spec allowance = (old self).allowances(console).of(context.urgency)
 
-  // On a free console, it prints as much as it's allowed to, and leaves the console free.
-  claim if (old self).is_free(console) and not @is_shut_out(context) {
+  // If it can have the console, it prints as much as it's allowed to, and leaves the console free.
+  // Otherwise it disturbs nobody.
+  claim if old @duty(console).is_open_to(context) and not @is_shut_out(context) {
     @backlog(console) == backlog[min(allowance, backlog.size)..] and @is_free(console)
+  } else {
+    identical(self, old self)
   }
 
   turn = @request_turn(console, context) else return
@@ -519,7 +522,7 @@ pub fn KernelLog.print(edit self, console: Size, context: Context, send: fn([u8]
       and @duty(console).kept_dismissals(old @duty(console))
 
     invariant @has_issued(turn) and @bytes_left(turn) + @chunk(turn).size <= allowance
-    invariant if old @is_free(console) {
+    invariant if old @duty(console).is_open_to(context) {
       @prints_alone(turn) and @backlog(console) == backlog[min(sent, backlog.size)..]
     }
 

@@ -86,6 +86,11 @@ pub spec fn Duty.passed_on(self, before: Duty) -> Bool {
   @owner == before.waiter and @waiter is none
 }
 
+// The console is free, or its owner is less urgent than the context and is at a safe point.
+pub spec fn Duty.is_open_to(self, context: Context) -> Bool {
+  if @owner is some(owner) { Int(context.urgency) > rank(owner) and @in_flight == 0 } else { true }
+}
+
 // Whoever owned the console still does.
 pub spec fn Duty.kept_owner(self, before: Duty) -> Bool {
   if before.owner is some(owner) { @is_owner(owner.ticket) } else { true }
