@@ -497,7 +497,8 @@ pub fn KernelLog.leave(edit self, turn: Turn) {
   @consoles[turn.console].duty.leave(turn.ticket)
 }
 
-// Takes a whole turn without waiting, for a caller that no other context can interrupt meanwhile.
+// Takes a whole turn, for a caller that no other context can interrupt meanwhile. It does nothing
+// if it would have to wait.
 pub fn KernelLog.print(edit self, console: Size, context: Context, send: fn([u8])) {
   require console < @console_count(), @is_valid_context(context)
   spec backlog = old @backlog(console)
@@ -511,6 +512,7 @@ pub fn KernelLog.print(edit self, console: Size, context: Context, send: fn([u8]
     identical(self, old self)
   }
 
+  if @consoles[console].duty.verdict(context) is not :own { return }
   turn = @request_turn(console, context) else return
   while @next_chunk(turn) {
     spec sent = allowance - @bytes_left(turn) - @duty(console).in_flight
@@ -522,9 +524,7 @@ pub fn KernelLog.print(edit self, console: Size, context: Context, send: fn([u8]
       and @duty(console).kept_dismissals(old @duty(console))
 
     invariant @has_issued(turn) and @bytes_left(turn) + @chunk(turn).size <= allowance
-    invariant if old @duty(console).is_open_to(context) {
-      @prints_alone(turn) and @backlog(console) == backlog[min(sent, backlog.size)..]
-    }
+    invariant @prints_alone(turn) and @backlog(console) == backlog[min(sent, backlog.size)..]
 
     decreases @bytes_left(turn)
 
@@ -532,15 +532,13 @@ pub fn KernelLog.print(edit self, console: Size, context: Context, send: fn([u8]
   }
 }
 
-// Ends the turn's chunk, if it has one, and begins the largest that it can, or else leaves. These
+// Ends the turn's chunk, if it has one, and begins the largest that it can, if it goes on. These
 // steps are outside print since claims can't prove the guards of a function that takes a closure.
 fn KernelLog.next_chunk(edit self, turn: Turn) -> Bool {
   require @is_valid_turn(turn)
 
   if @is_sending(turn) { @end_chunk(turn) }
-  if @begin_chunk(turn, contexts.unlimited) is :send { return true }
-  @leave(turn)
-  false
+  @begin_chunk(turn, contexts.unlimited) is :send
 }
 
 // Shuts out every other context for good, and returns the one that the panic logs and prints with.

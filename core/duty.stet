@@ -118,9 +118,10 @@ pub fn Duty.is_waiter(self, ticket: Size) -> Bool {
 
 pub fn Duty.is_sending(self, ticket: Size) -> Bool { @is_owner(ticket) and @in_flight > 0 }
 
-type Verdict = own | wait | leave
+pub type Verdict = own | wait | leave
 
-fn Duty.verdict(self, context: Context) -> Verdict {
+// Says what would come of a request, without making it.
+pub fn Duty.verdict(self, context: Context) -> Verdict {
   owner = @owner else return :own
   if context.urgency.outranks(owner.context.urgency) and @in_flight == 0 { return :own }
   if owner.context.urgency.outranks(context.urgency) { return :leave }
