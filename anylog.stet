@@ -373,10 +373,13 @@ pub fn KernelLog.request_turn(edit self, console: Size, context: Context) -> Tur
 
   claim @left_other_consoles(old self, console), result is not none or identical(self, old self)
 
-  // A free console is never refused, and nor is the place of a waiter on a busy one.
+  // A waiter never loses its place to a context that isn't more urgent.
+  claim if before.is_awaited_at(context.urgency) { result is none }
+
+  // A free console is never refused, and nor is the place of a less urgent waiter on a busy one.
   claim if old @backlog(console) != [] and not @is_shut_out(context) {
     if before.owner is some(owner) {
-      before.waiter is not none
+      before.is_awaited_at(context.urgency)
         or Int(context.urgency) < duty.rank(owner)
         or context.cpu == owner.context.cpu
         or result is not none

@@ -3,7 +3,7 @@
 // The owner sends its bytes in chunks. While a chunk is in flight, the device is in a state that
 // only the owner knows, and every other moment is a safe point. One more context may wait: for the
 // end of the turn if it's as urgent as the owner, and for the end of the chunk if it's more urgent.
-import ./context { Allowance, Context }
+import ./context { Allowance, Context, Urgency }
 import ./ticket { take_ticket }
 
 // Each turn has a ticket of its own, so one that has ended can't be mistaken for a later one.
@@ -89,6 +89,11 @@ pub spec fn Duty.passed_on(self, before: Duty) -> Bool {
 // The console is free, or its owner is less urgent than the context and is at a safe point.
 pub spec fn Duty.is_open_to(self, context: Context) -> Bool {
   if @owner is some(owner) { Int(context.urgency) > rank(owner) and @in_flight == 0 } else { true }
+}
+
+// Its waiter is at least this urgent.
+pub spec fn Duty.is_awaited_at(self, urgency: Urgency) -> Bool {
+  @waiter is some(waiter) and rank(waiter) >= Int(urgency)
 }
 
 // Whoever owned the console still does.

@@ -1,5 +1,3 @@
-import ./context { Urgency }
-
 fn Duty.enter(edit self, cpu: Size, urgency: Urgency) -> Size {
   @request(Context { cpu, urgency }, 10) else panic("the test expected a ticket")
 }
@@ -54,6 +52,16 @@ test "a waiter gives way to a more urgent context" {
   if each(false, true) { duty.begin_chunk(1) }
   _ = duty.enter(2, :emergency)
   expect not duty.is_waiter(waiter) and not duty.is_owner(waiter)
+}
+
+test "a waiter keeps its place from everybody else" {
+  (waiting, asking) = (each(0..5), each(0..5))
+  var duty = Duty {}
+  _ = duty.enter(0, :background)
+  duty.begin_chunk(1)
+  waiter = duty.enter(1, Urgency.all[waiting])
+  ticket = duty.request(Context { cpu: 2, urgency: Urgency.all[asking] }, 10)
+  expect duty.is_waiter(waiter) == (asking <= waiting) and (ticket is none) == (asking <= waiting)
 }
 
 test "leaving passes the console on, and does nothing a second time" {
