@@ -51,17 +51,22 @@ fn apply(edit log: KernelLog, event: Event, watched: Turn) -> Size {
   0
 }
 
+// This doesn't call is_valid_context, or a slip there would excuse the very calls that it stopped.
+spec fn is_genuine(log: KernelLog, context: Context) -> Bool {
+  context.urgency != :panic or log.has_panicked_on(context.cpu)
+}
+
 // What a caller has to get right. Any reservation will do, and so will a turn that's long over.
 spec fn is_valid(log: KernelLog, event: Event) -> Bool {
   match event {
     :write(_, _) | :commit(_) | :abandon(_) | :panic(_) => true
-    :reserve(context) | :append(context, _) => log.is_valid_context(context)
-    :request(console, context) => console < log.console_count() and log.is_valid_context(context)
+    :reserve(context) | :append(context, _) => is_genuine(log, context)
+    :request(console, context) => console < log.console_count() and is_genuine(log, context)
     :begin_chunk(turn, size) => log.has_issued(turn) and not log.is_sending(turn) and size >= 1
     :end_chunk(turn) => log.has_issued(turn)
     :leave(turn) => log.has_issued(turn) and not log.is_sending(turn)
     :seize(console, context) => {
-      console < log.console_count() and context.urgency == :panic and log.is_valid_context(context)
+      console < log.console_count() and context.urgency == :panic and is_genuine(log, context)
     }
   }
 }
