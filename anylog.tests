@@ -8,8 +8,8 @@ fn KernelLog.output(edit self, context: Context, console: Size = 0) -> Text {
   out.utf8_lossy()
 }
 
-fn KernelLog.turn(edit self, cpu: Size, urgency: Urgency) -> Turn {
-  @request_turn(0, Context { cpu, urgency }) else panic("the test expected a turn")
+fn KernelLog.turn(edit self, cpu: Size, urgency: Urgency, console: Size = 0) -> Turn {
+  @request_turn(console, Context { cpu, urgency }) else panic("the test expected a turn")
 }
 
 fn KernelLog.start_sending(edit self, turn: Turn, max_size: Size) -> Text {
@@ -87,6 +87,33 @@ test "a waiter that ends its empty chunk is told that its turn goes on" {
   expect log.start_sending(owner, 99) == "#0"
   expect log.end_chunk(owner) == :passed_to_waiter
   expect log.start_sending(waiter, 99) == " l"
+}
+
+// Each CPU has an interrupt that owns the console with its number, and is in the middle of a chunk.
+fn busy_consoles(count: Size) -> KernelLog {
+  var log = KernelLog.new(4, 32, List.filled(count, Allowances {}))
+  log.append(task, "line")
+  for n in 0..count {
+    _ = log.start_sending(log.turn(n, :interrupt, console: n), 1)
+  }
+
+  log
+}
+
+test "CPUs don't wait in a circle for the owners that they've interrupted" {
+  count = Size(each(2, 3, 5))
+  var log = busy_consoles(count)
+  waiters = List.filled_by(count - 1, cpu => log.turn(cpu, :interrupt, console: cpu + 1))
+  expect log.request_turn(0, Context { cpu: count - 1, urgency: :interrupt }) is none
+  for waiter in waiters { expect log.begin_chunk(waiter, 1) is :wait }
+}
+
+test "the less urgent of two CPUs that would wait for each other is the one to leave" {
+  var log = busy_consoles(2)
+  waiter = log.turn(0, :interrupt, console: 1)
+  emergency = log.turn(1, :emergency, console: 0)
+  expect log.begin_chunk(waiter, 1) is :over and log.begin_chunk(emergency, 1) is :wait
+  expect log.request_turn(1, interrupt) is none
 }
 
 test "refused and abandoned records are reported as missed" {

@@ -117,6 +117,20 @@ test "an NMI that lands inside a chunk neither takes the console nor waits for i
   expect texts(outcome.consoles[0]) == ["#0 routine", "#1 late"]
 }
 
+test "nested interrupts on two CPUs don't wait for each other's consoles" {
+  jobs = [
+    Job { name: "low 0", kind: :interrupt(1), actions: [:log("a routine message")] },
+    Job { name: "low 1", kind: :interrupt(1), cpu: 1, start: 17ms, actions: [:log("routine")] },
+    Job { name: "high 0", kind: :interrupt(2), start: 19ms, actions: [:log("tick")] },
+    Job { name: "high 1", kind: :interrupt(2), cpu: 1, start: 19ms, actions: [:log("tick")] },
+  ]
+
+  // Each low interrupt is at a safe point on a different console when its high one starts to log.
+  device = Device { ..serial, allowances: Allowances { interrupt: 16 } }
+  scenario = Scenario { ..on_two_cpus(jobs), consoles: [device, device], patience: 1h }
+  expect run(scenario).elapsed < 1s
+}
+
 test "a task doesn't wait behind an emergency" {
   outcome = run(on_two_cpus([
     Job { name: "brakes", actions: [:emergency("no air")] },
