@@ -13,6 +13,7 @@ must only panic explicitly
 import ./core/context as contexts
 import ./core/cursor { Cursor }
 import ./core/duty { Duty }
+import ./core/outlet as outlets { Outlet }
 import ./core/records { Records }
 
 pub type Urgency = contexts.Urgency
@@ -39,8 +40,6 @@ pub type Turn { console: Size, ticket: Size }
 
 // What a context should do next in its turn.
 pub type Step = send | wait | over
-
-type Outlet { allowances: Allowances, cursor: Cursor, duty: Duty = Duty.new() }
 
 pub type KernelLog { records: Records, consoles: List<Outlet>, panic_cpu: Size? = none }
   claim every outlet in @consoles { outlet.cursor.follows(@records) }
@@ -130,6 +129,9 @@ pub type KernelLog { records: Records, consoles: List<Outlet>, panic_cpu: Size? 
       (old self).duty(console).in_flight == 0 or @duty(console).kept_owner((old self).duty(console))
     }
   }
+
+  // CPUs never wait for each other in a circle, however many consoles it would take.
+  claim every chain: List<Size> { not outlets.is_deadlock(@consoles, chain) }
 
   // Only start_panic begins a panic. Nothing ends one, or brings back a turn that it dismissed.
   claim every pub method except [start_panic] { @panic_cpu == old @panic_cpu }

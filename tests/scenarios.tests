@@ -120,6 +120,28 @@ test "every message is printed or reported, and each job's own delay is bounded"
   }
 }
 
+// A quiet computer seldom has several waits at once, so this one has many interrupts that only log.
+test "every wait ends by itself, however patient the waiter is" (seed: u64) {
+  var rng = random.new(seed)
+  cpus = 2 + rng.below(3)
+  consoles = List.filled_by(2 + rng.below(3), _ => Device {
+    ..random_device(edit rng, cpus),
+    byte_time: 5us,
+  })
+
+  jobs = List.filled_by(40, n => Job {
+    name: "job{n}",
+    kind: if rng.below(4) == 0 { :nmi } else { :interrupt(u8(n)) },
+    cpu: rng.below(cpus),
+    start: (n * 20 + rng.below(20)) * 1us,
+    actions: [if rng.below(4) == 0 { :emergency("job{n};") } else { :log("job{n};") }],
+  })
+
+  outcome = simulation.run(Scenario { cpus, consoles, jobs, patience: 1h })
+  expect outcome.elapsed < 1s
+  for output in outcome.consoles { expect accounted_for(output, jobs) == jobs.size }
+}
+
 test "a panic's message is the last line on every console" (seed: u64) {
   var rng = random.new(seed)
   var scenario = random_scenario(edit rng)
