@@ -12,7 +12,7 @@
 4. A more urgent context can take the console from a less urgent one, but never the reverse, and only a panic does so between safe points.
 5. No line is forgotten: while a console has something to print, somebody owns it or the background task is called for.
 6. A panic's message reaches every console, whatever the other contexts were in the middle of.
-7. Logging never allocates, and never waits for a context that it interrupted.
+7. Logging never allocates, and never waits for a context that it interrupted, even by way of other CPUs and consoles.
 8. Once a panic has begun, no other context begins a chunk or gets a turn.
 9. A valid call never stops the program, even in a panic.
 
@@ -24,6 +24,7 @@
 - The first CPU to panic wins. It may panic again, and the inner panic takes over from the outer one.
 - Text beyond the record size is cut between characters, and its line ends with ` [truncated]`. Control bytes other than tab are printed as `\x0a` and the like, so a record is always one line.
 - A console has at most one waiter. Other loggers leave at once, and so does the waiter if a more urgent context arrives.
+- A context doesn't wait for a CPU that's waiting too, while somebody waits for its own, since that could deadlock. If it's more urgent than all who wait for its CPU, they leave. Otherwise it does, and its record is printed later.
 - An ordinary logger outranks the background task, so a task that floods the log pays for a turn with each message that it can get one for.
 - A context that lands on its own CPU's owner in the middle of a chunk can't wait for it. Unless it's a panic, it leaves its record to be printed later.
 - A Reservation or a Turn only means something to the log that gave it out.

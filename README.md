@@ -111,7 +111,7 @@ The claims are beside the code, and proved.stet has those about several calls. T
 **Turns**
 - Outside a panic, a turn is never given more bytes than its allowance, whatever other contexts do meanwhile.
 - A context that asks for a busy console takes it at once exactly when it's more urgent than the owner, the owner is at a safe point, and no panic has shut it out. No step passes a console from its owner to a less urgent context, and only a panic takes one in the middle of a chunk.
-- Nobody waits for a context on their own CPU, or for a more urgent one.
+- Nobody waits for a context on their own CPU, or for a more urgent one, and CPUs never wait for each other in a circle, however many consoles the log has.
 - When a turn is spent or left with more to print, the console passes to its waiter, or else is free. Outside a panic, a free console with a backlog calls for the background task and is given to whoever asks. If nothing else runs meanwhile, the background task's loop ends with nothing left to print. It's still up to you to wake that task, and to have each turn go on or leave.
 
 **Panics**

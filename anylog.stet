@@ -375,17 +375,31 @@ pub fn KernelLog.request_turn(edit self, console: Size, context: Context) -> Tur
     result is none and identical(self, old self)
   }
 
-  claim @left_other_consoles(old self, console), result is not none or identical(self, old self)
+  claim result is not none or identical(self, old self)
+
+  // It leaves the other consoles alone, unless it waits for a CPU that's waiting too. Then it may
+  // send away a less urgent waiter that's waiting for its own CPU.
+  spec is_chained =
+    not before.is_open_to(context) and outlets.has_waiting_owner(old @consoles, console)
+
+  claim is_chained or @left_other_consoles(old self, console)
+  claim every other in 0..@consoles.size {
+    other == console
+      or @duty(other) == old @duty(other)
+      or @duty(other).gave_way_to(context, old @duty(other))
+  }
 
   // A waiter never loses its place to a context that isn't more urgent.
   claim if before.is_awaited_at(context.urgency) { result is none }
 
-  // A free console is never refused, and nor is the place of a less urgent waiter on a busy one.
+  // A free console is never refused. Nor is the place of a less urgent waiter on a busy one, unless
+  // the wait could deadlock with one that's as urgent.
   claim if old @backlog(console) != [] and not @is_shut_out(context) {
     if before.owner is some(owner) {
       before.is_awaited_at(context.urgency)
         or Int(context.urgency) < duty.rank(owner)
         or context.cpu == owner.context.cpu
+        or (is_chained and outlets.is_needed(old @consoles, context))
         or result is not none
     } else {
       result is some(turn) and @duty(console).is_owner(turn.ticket)
@@ -407,8 +421,16 @@ pub fn KernelLog.request_turn(edit self, console: Size, context: Context) -> Tur
   }
 
   if @is_shut_out(context) or not @has_backlog(console) { return none }
+  has_to_wait = @consoles[console].duty.verdict(context) is :wait
+  if has_to_wait and not outlets.make_way(edit @consoles, console, context) { return none }
+
   edit outlet = @consoles[console]
-  Turn { console, ticket: try outlet.duty.request(context, outlet.allowances.of(context.urgency)) }
+  ticket = try outlet.duty.request(context, outlet.allowances.of(context.urgency))
+  prove every chain: List<Size> { not outlets.is_deadlock(@consoles, chain) } by {
+    outlets.closes_no_circle(old @consoles, @consoles, console, chain)
+  }
+
+  Turn { console, ticket }
 }
 
 // Says whether the turn is between begin_chunk and end_chunk, and so isn't at a safe point.
