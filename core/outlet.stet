@@ -80,15 +80,4 @@ pub proof fn closes_no_circle(before: [Outlet], after: [Outlet], console: Int, c
   require (every other: Size { not is_stuck_behind(after, other, console) })
     or (every other: Size { not is_stuck_behind(after, console, other) })
   claim not is_deadlock(after, chain)
-
-  if is_deadlock(after, chain) {
-    prove is_stuck_behind(after, chain[0], chain[1])
-      and is_stuck_behind(after, chain[chain.size - 2], chain[0])
-    prove every i in 1..chain.size - 1 {
-      is_stuck_behind(after, chain[i - 1], chain[i])
-        and is_stuck_behind(after, chain[i], chain[i + 1])
-    }
-
-    prove every i in 0..chain.size { chain[i] != console }
-  }
 }
