@@ -116,7 +116,7 @@ The claims are beside the code, and proved.stet has those about several calls. T
 
 **Panics**
 - Once a panic has begun, no earlier turn begins another chunk, and no other context gets a turn or stores a record.
-- Whatever the others were doing, the first panic can store its message, seize any console and print to an end, and that message is the last thing that the device is given. This is for a panic that has stopped the other CPUs, and has less than 2^56 bytes to print. One that logs more than the log holds before it prints overwrites its own lines, like anybody else.
+- Whatever the others were doing, the first panic can store its message, seize any console and print to an end, and that message is the last thing that the device is given. So can a panic inside it, on the same CPU. This is for a panic that has stopped the other CPUs, and has less than 2^56 bytes to print. One that logs more than the log holds before it prints overwrites its own lines, like anybody else.
 
 **Safety**
 - No step that changes the log allocates or runs forever.
@@ -124,6 +124,6 @@ The claims are beside the code, and proved.stet has those about several calls. T
 
 **Checked at run time** is whether a call is valid, as each method's `require` says. A call stops the program if it names a console that doesn't exist, makes up a panic's context, seizes outside a panic, asks for an empty chunk, or begins a chunk or leaves while it's sending. `KernelLog.new` needs at least one slot, and enough memory.
 
-**Only tested,** by examples and by random interleavings and scenarios: that `print` hands each chunk to your function, a whole panic that waits for a console or is nested in another, and all of the simulator, including its delays and its waking of the background task. What's proved of `print` is proved for the functions that this package passes to it.
+**Only tested,** by examples and by random interleavings and scenarios: that `print` hands each chunk to your function, a whole panic that waits for a console, and all of the simulator, including its delays and its waking of the background task. What's proved of `print` is proved for the functions that this package passes to it.
 
 On the machine that it was written on, bench/main.stet stores a 66-byte message in about 16 ns, and stores and prints one in about 70 ns. It simulates a million messages in 7 seconds.

@@ -164,6 +164,7 @@ pub fn background_catches_up(edit log: KernelLog, console: Size, cpu: Size) {
 
 // A panic's message reaches every console. Whatever the others were in the middle of, it stores
 // its message and prints to an end, and the last thing that the device is given is that message.
+// That goes for a panic inside a panic too.
 pub fn panic_is_printed(
   edit log: KernelLog,
   cpu: Size,
@@ -171,7 +172,8 @@ pub fn panic_is_printed(
   console: Size,
   max_size: Size,
 ) -> ProofOnly<Bool> {
-  require not log.is_panicking(), console < log.console_count(), max_size >= 1
+  require console < log.console_count(), max_size >= 1
+  proved require not log.is_panicking() or log.has_panicked_on(cpu)
   claim terminates
   claim never panics except [take_ticket]
   claim result
