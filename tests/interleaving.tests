@@ -168,6 +168,27 @@ test "the rules hold however the contexts are interleaved" (seed: u64, capacity:
   }
 }
 
+test "print sends what a turn taken step by step would" (seed: u64, capacity: Capacity, steps: u8) {
+  var world = World.new(capacity)
+  world.shuffle(seed, steps)
+
+  for actor in world.actors {
+    for console in 0..console_count {
+      var stepped = copy world.log, expected = List<u8>()
+      if stepped.request_turn(console, actor.context) is some(turn) {
+        while stepped.begin_chunk(turn, 3) is :send {
+          expected.extend(stepped.chunk(turn))
+          stepped.end_chunk(turn)
+        }
+      }
+
+      var printed = copy world.log, sent = List<u8>()
+      printed.print(console, actor.context, bytes => sent.extend(bytes))
+      expect sent == expected
+    }
+  }
+}
+
 // Drops the part of a line that went out before a panic printed all of it again.
 fn without_repeats(output: Str) -> Text {
   (before, repeated) = output.cut_text(restart_notice)
