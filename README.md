@@ -56,6 +56,8 @@ the task sent 16 bytes
 #1 oil pressure is low
 ```
 
+Put a limit on how long you try again after `:wait`, and then `leave`. An owner that has hung, or is held up by an interrupt, keeps its console meanwhile. This matters most in a panic.
+
 To panic, get a context from `start_panic(cpu)`, log with it, and request a turn on each console. If one still `has_backlog` after that, stop the other CPUs and get its turn from `seize`.
 
 ## Simulating a computer
@@ -104,7 +106,7 @@ The claims are beside the code, and proved.stet has those about several calls. T
 - A message is only refused when every slot is being written, or in somebody else's panic.
 
 **What a console prints**
-- Each chunk is the next bytes of the console's backlog: the rest of its line, a report of exactly what it has missed, and then the line of each committed record in order. So a half-written record is never printed. A line that's begun is finished even if its record is overwritten, and no text can break its line in two.
+- Each chunk is the next bytes of the console's backlog: the rest of its line, a report of exactly what it has missed, and then the line of each committed record in order. So a half-written record is never printed. A line that's begun is finished even if its record is overwritten, and no text can put a newline or any other ASCII control byte but tab in it. Bytes above 0x7f are printed as they are, even Unicode's own controls.
 - Nothing is repeated unless a console is seized with a chunk in flight. Then it prints the notice, and that line from its start, along with any report that was in front of it.
 - Once a console has caught up, its counts of printed and missed records add up to all the records that were asked for, apart from those still being written and those that a panic shut out.
 
@@ -112,6 +114,7 @@ The claims are beside the code, and proved.stet has those about several calls. T
 - Outside a panic, a turn is never given more bytes than its allowance, whatever other contexts do meanwhile.
 - A context that asks for a busy console takes it at once exactly when it's more urgent than the owner, the owner is at a safe point, and no panic has shut it out. No step passes a console from its owner to a less urgent context, and only a panic takes one in the middle of a chunk.
 - Nobody waits for a context on their own CPU, or for a more urgent one, and CPUs never wait for each other in a circle, however many consoles the log has.
+- A waiter is only sent away by a more urgent context or a panic, or when nothing is left to print. A more urgent context does get its place, unless a panic has shut it out, it's on the owner's CPU, or its wait might close a circle. `end_chunk` reports an ending exactly when the turn is over.
 - When a turn is spent or left with more to print, the console passes to its waiter, or else is free. Outside a panic, a free console with a backlog calls for the background task and is given to whoever asks. If nothing else runs meanwhile, the background task's loop ends with nothing left to print. It's still up to you to wake that task, and to have each turn go on or leave.
 
 **Panics**
@@ -123,6 +126,8 @@ The claims are beside the code, and proved.stet has those about several calls. T
 - A valid call can't stop the program, even in a panic: every index, sum and line buffer is proved. The one exception is running out of tickets, after 2^56 messages or 2^56 turns on one console.
 
 **Checked at run time** is whether a call is valid, as each method's `require` says. A call stops the program if it names a console that doesn't exist, makes up a panic's context, seizes outside a panic, asks for an empty chunk, or begins a chunk or leaves while it's sending. `KernelLog.new` needs at least one slot, and enough memory.
+
+**Not checked** is whether a Reservation or a Turn came from this log. One from another log can act for somebody else, and so commit their half-written record.
 
 **Only tested,** by examples and by random interleavings and scenarios: that `print` hands each chunk to your function, a whole panic that waits for a console, and all of the simulator, including its delays and its waking of the background task. What's proved of `print` is proved for the functions that this package passes to it.
 

@@ -37,7 +37,7 @@ spec fn hex_digit(value: u8) -> u8 {
   if value < 10 { '0' + value } else { 'a' + (value - 10) }
 }
 
-// No text can end its line early to forge another, or send the terminal a control byte.
+// No text can end its line early to forge another, or send the terminal an ASCII control byte.
 pub proof fn record_is_one_line(sequence: Size, text: [u8], is_truncated: Bool) {
   spec printed = record_line(sequence, text, is_truncated)
 
