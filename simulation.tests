@@ -8,6 +8,12 @@ fn on_two_cpus(jobs: [Job]) -> Scenario {
   Scenario { cpus: 2, store_time: 1ms, consoles: [serial], jobs: copy jobs }
 }
 
+// Only printing takes time here, and the console has the default allowances.
+fn with_instant_storing(jobs: [Job]) -> Scenario {
+  consoles = [Device { name: "serial", byte_time: 1ms }].list()
+  Scenario { cpus: 2, store_time: 0s, consoles, jobs: copy jobs }
+}
+
 fn texts(output: Output) -> List<Text> { output.lines.map(line => line.text) }
 
 fn turns(output: Output) -> List<(Text, Int, Ending)> {
@@ -50,6 +56,43 @@ test "a task that never logs is only held up by the background task's current ch
 
   expect outcome.delays[1] == Delay { name: "quiet", total: 5ms, worst: 3ms }
   expect outcome.delays[1].held_up() == 5ms
+}
+
+test "a job is delayed by logging that ended before it woke" {
+  outcome = run(with_instant_storing([
+    Job {
+      name: "a",
+      actions: [:log("fuel"), :work(10ms), :sleep(20ms), :log("fuel"), :work(10ms)],
+    },
+    Job { name: "b", start: 9ms, actions: [:work(1ms), :sleep(34ms), :work(1ms)] },
+  ]))
+
+  expect outcome.delays == [
+    Delay { name: "a", printing: 16ms, total: 16ms, worst: 8ms },
+    Delay { name: "b", total: 11ms, worst: 8ms },
+  ]
+  expect outcome.delays[1].held_up() == 11ms and outcome.elapsed == 57ms
+}
+
+test "a job is delayed by an interrupt that it would have ended before" {
+  outcome = run(with_instant_storing([
+    Job { name: "a", actions: [:log("fuel"), :work(10ms)] },
+    Job { name: "timer", kind: :interrupt(1), start: 12ms, actions: [:work(5ms)] },
+  ]))
+
+  expect outcome.delays
+    == [Delay { name: "a", printing: 8ms, total: 13ms, worst: 13ms }, Delay { name: "timer" }]
+  expect outcome.delays[0].held_up() == 5ms and outcome.elapsed == 23ms
+}
+
+test "a stretch that a panic cuts short is charged its CPU's logging since it woke" {
+  outcome = run(with_instant_storing([
+    Job { name: "a", actions: [:log("fuel"), :work(10ms)] },
+    Job { name: "b", start: 9ms, actions: [:work(1ms)] },
+    Job { name: "fault", kind: :nmi, cpu: 1, start: 12ms, actions: [:panic("halt")] },
+  ]))
+
+  expect outcome.delays.map(delay => delay.total) == [8ms, 0s, 8ms]
 }
 
 test "a slow console misses records that a fast one prints" {
