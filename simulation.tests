@@ -95,6 +95,17 @@ test "a stretch that a panic cuts short is charged its CPU's logging since it wo
   expect outcome.delays.map(delay => delay.total) == [8ms, 0s, 8ms]
 }
 
+test "a stretch that a panic cuts short adds to the job's earlier ones" {
+  outcome = run(with_instant_storing([
+    Job { name: "a", actions: [:log("fuel"), :sleep(2ms), :log("fuel"), :work(10ms)] },
+    Job { name: "b", start: 5ms, actions: [:work(1ms), :sleep(4ms), :work(1ms)] },
+    Job { name: "fault", kind: :nmi, cpu: 1, start: 20ms, actions: [:panic("halt")] },
+  ]))
+
+  // It waits for a's first line from 5 to 8 ms, and for its second from 13 to 18 ms.
+  expect outcome.delays[1] == Delay { name: "b", total: 8ms, worst: 5ms }
+}
+
 test "a slow console misses records that a fast one prints" {
   fast = Device { name: "fast", byte_time: 1us }
   jobs = [Job { name: "a", actions: List.filled_by(6, n => Action.log("message {n}")) }]
