@@ -7,7 +7,6 @@
 - **Is a higher interrupt more urgent than a lower one?** No: every interrupt and NMI logs as `:interrupt`, so an NMI waits out a low interrupt's turn unless it raises an emergency. The alternative is an urgency for each level.
 - **Has a console missed a message that a panic shut out?** No, so it isn't in any report. The alternative is to count them, and let the panic stop with some unreported.
 - **Should a turn pass to a waiter that has been interrupted?** It does, since the log can't tell. The console then stands still until the waiter runs or somebody more urgent logs, and loggers that are as urgent wait in vain. The alternative is to have callers mask interrupts while they wait, or leave when they're interrupted.
-- **Does a job's delay include logging that ended before it woke?** No. If a task logs for 8 ms and then works, a task that wakes behind it starts 8 ms late, and shows no delay. The alternative is to compare with a run in which logging is free.
 - **Should Unicode's controls be escaped too?** They aren't, and some terminals obey U+0085 and U+009B, so text could forge a line there. Nor is `\` escaped, so text can look like an escape. The alternative is to escape `\` and every byte above 0x7f, which makes all but ASCII hard to read.
 
 ## Rules that must always hold
@@ -20,6 +19,7 @@
 7. Logging never allocates, and never waits for a context that it interrupted, even by way of other CPUs and consoles.
 8. Once a panic has begun, no other context begins a chunk or gets a turn.
 9. A valid call never stops the program, even in a panic.
+10. Unless a panic cuts it short, a job's delay is all the time that logging cost it. It's never less than its own storing, waiting and printing. Where nobody logs, nobody is delayed.
 
 ## Other rules
 - Records are numbered and printed in the order that they were committed, and not reserved.
@@ -33,4 +33,6 @@
 - An ordinary logger outranks the background task, so a task that floods the log pays for a turn with each message that it can get one for.
 - A context that lands on its own CPU's owner in the middle of a chunk can't wait for it. Unless it's a panic, it leaves its record to be printed later.
 - A Reservation or a Turn only means something to the log that gave it out.
+- In the simulator, a job that wakes just as another's work is done can still preempt it. That goes for the run without logging too, which delays are measured against.
+- A panicking job's last stretch ends when its panic has printed, and would have ended when it got to the panic. That earlier panic isn't taken to stop anybody else's work.
 - In the simulator, `patience` limits every wait for a console, including an emergency's and a panic's, so it should be longer than a chunk takes.

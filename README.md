@@ -95,7 +95,9 @@ abs       0.005    1.000    22.000    0.000  23.005  23.005
 
 Ended at 28.005 ms.
 ```
-A job is a `:task`, an `:interrupt(level)` or an `:nmi`, and its actions are `:work`, `:sleep`, `:log`, `:emergency` and `:panic`. "Held up" is the time that it was ready while its CPU was logging for somebody else, and "worst" is the most that it lost between two sleeps. The same figures are in `run.consoles` and `run.delays`. simulator/scenario.stet lists the settings.
+A job is a `:task`, an `:interrupt(level)` or an `:nmi`, and its actions are `:work`, `:sleep`, `:log`, `:emergency` and `:panic`. The same figures are in `run.consoles` and `run.delays`. simulator/scenario.stet lists the settings.
+
+A *stretch* is the time from a job's waking to its next sleep, or its end. Its delay is how much later it ends than it would if logging took no time, while every job woke at the same moments and in the same order, did the same work, and was scheduled by the same rules. "Total" is the sum of those delays, and "worst" is the largest. "Held up" is what's left of the total after the job's own storing, waiting and printing. A stretch that another job's panic cuts short is charged for its CPU's logging from its waking until the panic.
 
 ## What's proved, and what's tested
 The claims are beside the code, and proved.stet has those about several calls. They hold for any order of steps, as long as no two steps overlap.

@@ -3,6 +3,7 @@ import ../anylog { Context, KernelLog, Reservation, Turn, Urgency }
 import ./cpu { Cpu, background_rank, rank_of }
 import ./outcome { Delay, Line, Output, Run, TurnTaken }
 import ./scenario { Action, Scenario, urgency_of }
+import ./stretch { Stretch, ends_without_logging }
 
 // A context's dealings with one console. Its turn enters the trace with its first chunk.
 type Visit { console: Size, turn: Turn, deadline: Duration, trace_index: Size? = none }
@@ -25,6 +26,7 @@ type Runner {
   phase: Phase = :acting,
   busy_for: Duration = 0s,
   woke_at: Duration? = none,  // Its CPU's logging_time when it woke, or none while it's asleep.
+  stretch: Size? = none,      // Its latest one's index on its CPU. A background task has none.
 }
 
 type Screen { output: Output, partial_line: List<u8> = [] }
@@ -37,7 +39,8 @@ type Machine {
   scenario: Scenario,
   log: KernelLog,
   cpus: List<Cpu>,
-  runners: List<Runner>,  // The jobs come first, and then the background tasks.
+  runners: List<Runner>,           // The jobs come first, and then the background tasks.
+  stretches: List<List<Stretch>>,  // Those of each CPU, in the order that they woke.
   screens: List<Screen>,
   alarms: Heap<(Duration, Size)> = Heap(),
   now: Duration = 0s,
@@ -52,6 +55,7 @@ pub fn run(scenario: Scenario) -> Run {
     machine.pass_time(machine.time_to_next_event() else break)
   }
 
+  machine.charge_ended_stretches()
   Run {
     consoles: List.filled_by(scenario.consoles.size, console => {
       Output { ..machine.screens[console].output, missed: machine.log.missed(console) }
@@ -82,6 +86,7 @@ fn Machine.new(scenario: Scenario) -> Machine {
     log: KernelLog.new(scenario.capacity, scenario.record_size, allowances),
     cpus: List.filled(scenario.cpus, Cpu.new()),
     runners: jobs + background_tasks,
+    stretches: List.filled(scenario.cpus, List<Stretch>()),
     screens: scenario.consoles.map(device => Screen { output: Output { name: device.name } }),
   }
 }
@@ -100,17 +105,10 @@ fn Machine.wake(edit self, id: Size) {
 }
 
 fn Machine.suspend(edit self, id: Size) {
-  @settle_delay(id)
-  @cpus[@runners[id].context.cpu].finish_running()
-}
-
-// Charges a context for all of its CPU's logging since it woke, and stops counting.
-fn Machine.settle_delay(edit self, id: Size) {
   edit runner = @runners[id]
-  woke_at = runner.woke_at.take() else return
-  lost = @cpus[runner.context.cpu].logging_time - woke_at
-  runner.delay.total += lost
-  runner.delay.worst = max(runner.delay.worst, lost)
+  runner.woke_at = none
+  if runner.stretch is some(index) { @stretches[runner.context.cpu][index].end = @now }
+  @cpus[runner.context.cpu].finish_running()
 }
 
 // Returns the context that the CPU is running, unless a panic has stopped it.
@@ -124,6 +122,7 @@ fn Machine.active(self, cpu: Size) -> Size? {
 // Lets each CPU take a step that needs no time to pass, and says whether any did.
 fn Machine.step_each_cpu(edit self) -> Bool {
   while @alarms.peek() is some((time, id)) and time <= @now {
+    @begin_stretch(id)
     @wake(id)
     @alarms.pop((a, b) => a < b)
   }
@@ -159,7 +158,7 @@ fn Machine.pass_time(edit self, span: Duration) {
     id = @active(cpu) else continue
     edit runner = @runners[id]
     if runner.phase is not :in_turn(_) { runner.busy_for -= span }
-    if runner.woke_at is none { continue }  // A panic has settled its delay.
+    if runner.woke_at is none { continue }  // A panic has cut it short.
     match runner.phase {
       :acting => continue
       :storing(_, _) => runner.delay.storing += span
@@ -169,6 +168,39 @@ fn Machine.pass_time(edit self, span: Duration) {
 
     @cpus[cpu].logging_time += span
   }
+}
+
+// Delays
+
+fn Machine.begin_stretch(edit self, id: Size) {
+  edit runner = @runners[id]
+  edit stretches = @stretches[runner.context.cpu]
+  runner.stretch = stretches.size
+  stretches.push(Stretch { job: id, rank: runner.rank, start: @now })
+}
+
+fn Machine.begin_work(edit self, id: Size, span: Duration) {
+  index = @runners[id].stretch else panic("only a job works")
+  @stretches[@runners[id].context.cpu][index].work += span
+  @enter(id, :acting, span)
+}
+
+// Charges each stretch for how much later it ended than it would have without logging.
+fn Machine.charge_ended_stretches(edit self) {
+  for stretches in @stretches {
+    ideal_ends = ends_without_logging(stretches)
+    for index, stretch in stretches {
+      if stretch.end is some(end) { @runners[stretch.job].delay.charge(end - ideal_ends[index]) }
+    }
+  }
+}
+
+// A stretch that a panic stops has no end to compare, so it's charged for all of its CPU's logging
+// since it woke.
+fn Machine.cut_short(edit self, id: Size) {
+  edit runner = @runners[id]
+  woke_at = runner.woke_at.take() else return
+  runner.delay.charge(@cpus[runner.context.cpu].logging_time - woke_at)
 }
 
 // What a context does
@@ -195,7 +227,7 @@ fn Machine.begin_action(edit self, id: Size) {
   action = @runners[id].actions.get(@runners[id].next_action) else return @suspend(id)
   @runners[id].next_action += 1
   match action {
-    :work(span) => @enter(id, :acting, span)
+    :work(span) => @begin_work(id, span)
     :sleep(span) => {
       @suspend(id)
       @set_alarm(id, span)
@@ -214,7 +246,7 @@ fn Machine.start_panic(edit self, id: Size) {
   @panicking = Panic { id }
   @alarms.clear()
   for other in 0..@runners.size {
-    if other != id { @settle_delay(other) }
+    if other != id { @cut_short(other) }
   }
 }
 

@@ -22,11 +22,17 @@ pub data Delay {
   waiting: Duration = 0s,
   printing: Duration = 0s,
 
-  // This adds the time that the job was ready while its CPU was logging for somebody else.
+  // A stretch runs from the job's waking to its next sleep, or its end. This is the sum of how much
+  // later each one ended than it would have if logging took no time.
   total: Duration = 0s,
 
-  // The most that it lost between waking and going back to sleep.
+  // The most that it lost in one stretch.
   worst: Duration = 0s,
+}
+
+internal fn Delay.charge(edit self, lost: Duration) {
+  @total += lost
+  @worst = max(@worst, lost)
 }
 
 pub fn Delay.held_up(self) -> Duration { @total - @storing - @waiting - @printing }
