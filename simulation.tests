@@ -161,6 +161,21 @@ test "an emergency takes over at the end of a chunk, on its own CPU or another" 
   expect texts(outcome.consoles[0]) == ["#0 routine", "#1 no air"]
 }
 
+// An interrupt logs 1 ms into another CPU's long line, so the next safe point is 3 ms away.
+fn during_a_long_line(action: Action) -> Scenario {
+  with_instant_storing([
+    Job { name: "task", actions: [:log("x".repeat(70)), :work(5s)] },
+    Job { name: "abs", kind: :interrupt(1), cpu: 1, start: 1ms, actions: [action] },
+  ])
+}
+
+test "an emergency waits for a safe point, even if tasks never wait" {
+  outcome = run(Scenario { ..during_a_long_line(:emergency("skid")), patience: 0s })
+  expect outcome.consoles[0].lines[1] == Line { time: 82ms, text: "#1 skid" }
+  expect outcome.delays[1].waiting == 3ms
+  expect turns(outcome.consoles[0]) == [("task", 4, :taken_over), ("abs", 78, :caught_up)]
+}
+
 test "an NMI that lands inside a chunk neither takes the console nor waits for it" {
   outcome = run(on_two_cpus([
     Job { name: "task", actions: [:log("routine")] },
@@ -262,6 +277,12 @@ test "a panic lets another CPU finish its chunk, prints everything, and ends the
   expect outcome.panicked == "fault" and outcome.elapsed == 20ms
   expect outcome.delays.map(delay => delay.total) == [2ms, 18ms, 0s]
   expect outcome.delays[0].printing == 1ms
+}
+
+test "a panic waits for a safe point, even if tasks never wait" {
+  outcome = run(Scenario { ..during_a_long_line(:panic("skid")), patience: 0s })
+  expect outcome.consoles[0].lines
+    == [Line { time: 74ms, text: "#0 {"x".repeat(70)}" }, Line { time: 82ms, text: "#1 skid" }]
 }
 
 test "a panic that runs out of patience halts the other CPU before it seizes the console" {
