@@ -142,6 +142,22 @@ test "every wait ends by itself, however patient the waiter is" (seed: u64) {
   for output in outcome.consoles { expect accounted_for(output, jobs) == jobs.size }
 }
 
+// Nobody waits for their own CPU or for a more urgent context. So with all the ordinary printing on
+// one CPU, only emergencies and panics ever wait.
+test "patience makes no difference to an emergency or a panic" (seed: u64) {
+  var rng = random.new(seed)
+  var scenario = random_scenario(edit rng)
+  for edit device in scenario.consoles { device.background_cpu = 0 }
+  for edit job in scenario.jobs {
+    if job.cpu != 0 { job.actions.retain(action => action is not :log(_)) }
+    if rng.below(8) == 0 { job.actions.push(:panic("halt")) }
+  }
+
+  patient = simulation.run(Scenario { ..scenario, patience: 1h })
+  expect simulation.run(Scenario { ..scenario, patience: 0s }) == patient
+  expect simulation.run(scenario) == patient
+}
+
 test "a panic's message is the last line on every console" (seed: u64) {
   var rng = random.new(seed)
   var scenario = random_scenario(edit rng)
