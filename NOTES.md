@@ -20,6 +20,7 @@
 8. Once a panic has begun, no other context begins a chunk or gets a turn.
 9. A valid call never stops the program, even in a panic.
 10. Unless a panic cuts it short, a job's delay is all the time that logging cost it. It's never less than its own storing, waiting and printing. Where nobody logs, nobody is delayed.
+11. However small `patience` is, it never makes an emergency or a panic give up a wait.
 
 ## Other rules
 - Records are numbered and printed in the order that they were committed, and not reserved.
@@ -35,4 +36,4 @@
 - A Reservation or a Turn only means something to the log that gave it out.
 - In the simulator, a job that wakes just as another's work is done can still preempt it. That goes for the run without logging too, which delays are measured against.
 - A panicking job's last stretch ends when its panic has printed, and would have ended when it got to the panic. That earlier panic isn't taken to stop anybody else's work.
-- In the simulator, `patience` limits every wait for a console, including an emergency's and a panic's, so it should be longer than a chunk takes.
+- In the simulator, the limit on a wait goes by the message's urgency, and not the job's kind. It starts again for each message and each console.

@@ -43,7 +43,7 @@ test "a waiter leaves when its patience runs out" {
     Job { name: "b", cpu: 1, start: 2ms, actions: [:log("second line")] },
   ]
 
-  outcome = run(Scenario { ..on_two_cpus(jobs), patience: 2500us })
+  outcome = run(Scenario { ..on_two_cpus(jobs), patience: 2500us, urgent_patience: 2500us })
   expect outcome.delays[1].waiting == 2500us and outcome.delays[1].printing == 0s
   expect texts(outcome.consoles[0]) == ["#0 first line", "#1 second line"]
 }
@@ -176,6 +176,27 @@ test "an emergency waits for a safe point, even if tasks never wait" {
   expect turns(outcome.consoles[0]) == [("task", 4, :taken_over), ("abs", 78, :caught_up)]
 }
 
+test "an emergency leaves when its own patience runs out" {
+  scenario = during_a_long_line(:emergency("skid"))
+  outcome = run(Scenario { ..scenario, patience: 100ms, urgent_patience: 1ms })
+  expect outcome.delays[1] == Delay { name: "abs", waiting: 1ms, total: 1ms, worst: 1ms }
+  expect outcome.consoles[0].lines[1] == Line { time: 5082ms, text: "#1 skid" }
+}
+
+test "each wait has the limit for its message's urgency, which is 100 ms by default" {
+  (action, limit) =
+    each<(Action, Duration)>((:log("a"), 2ms), (:emergency("a"), 3ms), (:panic("a"), 3ms))
+  kind = each(Kind.task, :interrupt(1), :nmi)
+  stalled = with_instant_storing([
+    Job { name: "owner", actions: [:log("routine")] },
+    Job { name: "hang", kind: :nmi, start: 1ms, actions: [:work(1s)] },
+    Job { name: "waiter", kind, cpu: 1, start: 2ms, actions: [action] },
+  ])
+
+  expect run(stalled).delays[2].waiting == 100ms
+  expect run(Scenario { ..stalled, patience: 2ms, urgent_patience: 3ms }).delays[2].waiting == limit
+}
+
 test "an NMI that lands inside a chunk neither takes the console nor waits for it" {
   outcome = run(on_two_cpus([
     Job { name: "task", actions: [:log("routine")] },
@@ -196,7 +217,13 @@ test "nested interrupts on two CPUs don't wait for each other's consoles" {
 
   // Each low interrupt is at a safe point on a different console when its high one starts to log.
   device = Device { ..serial, allowances: Allowances { interrupt: 16 } }
-  scenario = Scenario { ..on_two_cpus(jobs), consoles: [device, device], patience: 1h }
+  scenario = Scenario {
+    ..on_two_cpus(jobs),
+    consoles: [device, device],
+    patience: 1h,
+    urgent_patience: 1h,
+  }
+
   expect run(scenario).elapsed < 1s
 }
 
@@ -291,7 +318,7 @@ test "a panic that runs out of patience halts the other CPU before it seizes the
     Job { name: "fault", cpu: 1, start: 1500us, actions: [:panic("halt")] },
   ]
 
-  outcome = run(Scenario { ..on_two_cpus(jobs), patience: 1ms })
+  outcome = run(Scenario { ..on_two_cpus(jobs), patience: 1ms, urgent_patience: 1ms })
   expect texts(outcome.consoles[0]) == ["#0", restart_notice, "#0 routine", "#1 halt"]
 }
 

@@ -278,7 +278,8 @@ fn Machine.request_turn(edit self, id: Size, console: Size) {
   }
 
   turn = granted else return @end_visit(id, console)
-  @enter(id, :in_turn(Visit { console, turn, deadline: @now + @scenario.patience }))
+  deadline = @now + @scenario.patience_of(context.urgency)
+  @enter(id, :in_turn(Visit { console, turn, deadline }))
 }
 
 // Carries on after a logger has been to every console.

@@ -38,9 +38,17 @@ pub data Scenario {
   capacity: Count = 64,
   record_size: Size = 120,
   store_time: Span = 5us,  // How long a record stays half written.
-  patience: Span = 100ms,  // How long a context waits for a console before it leaves.
+  patience: Span = 100ms,  // How long an ordinary logger waits for a console before it leaves.
+  urgent_patience: Span = 100ms,  // The same for an emergency or a panic.
   consoles: List<Device>,
   jobs: List<Job>,
+}
+
+internal fn Scenario.patience_of(self, urgency: Urgency) -> Span {
+  match urgency {
+    :background | :task | :interrupt => @patience
+    :emergency | :panic => @urgent_patience
+  }
 }
 
 pub data NoSuchCpu { name: Text, cpu: Size }

@@ -10,6 +10,7 @@ fn random_scenario(edit rng: Rng) -> Scenario {
     cpus,
     store_time: rng.below(3) * 1ms,
     patience: rng.below(6) * 1ms,
+    urgent_patience: rng.below(6) * 1ms,
     consoles: List.filled_by(1 + rng.below(2), _ => Device {
       name: "console",
       byte_time: rng.below(2) * 1ms,

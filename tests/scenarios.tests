@@ -42,6 +42,7 @@ fn random_scenario(edit rng: Rng) -> Scenario {
     capacity: 1 + rng.below(12),
     store_time: rng.below(30) * 1us,
     patience: rng.below(80) * 1us,
+    urgent_patience: rng.below(80) * 1us,
     consoles: List.filled_by(1 + rng.below(3), _ => random_device(edit rng, cpus)),
     jobs: List.filled_by(1 + rng.below(8), n => random_job(edit rng, "job{n}", cpus)),
   }
@@ -115,7 +116,9 @@ test "every message is printed or reported, and each job's own delay is bounded"
     }
 
     expect delay.printing == printing and delay.storing <= scenario.store_time * count
-    expect delay.waiting <= scenario.patience * count * scenario.consoles.size
+    urgent = scenario.jobs[id].actions.count(action => action is :emergency(_))
+    patience = scenario.patience * (count - urgent) + scenario.urgent_patience * urgent
+    expect delay.waiting <= patience * scenario.consoles.size
     expect delay.held_up() >= 0s and delay.worst <= delay.total
   }
 }
@@ -137,7 +140,7 @@ test "every wait ends by itself, however patient the waiter is" (seed: u64) {
     actions: [if rng.below(4) == 0 { :emergency("job{n};") } else { :log("job{n};") }],
   })
 
-  outcome = simulation.run(Scenario { cpus, consoles, jobs, patience: 1h })
+  outcome = simulation.run(Scenario { cpus, consoles, jobs, patience: 1h, urgent_patience: 1h })
   expect outcome.elapsed < 1s
   for output in outcome.consoles { expect accounted_for(output, jobs) == jobs.size }
 }
