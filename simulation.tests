@@ -20,6 +20,8 @@ fn turns(output: Output) -> List<(Text, Int, Ending)> {
   output.turns.map(turn => (turn.name, Int(turn.bytes), turn.ending))
 }
 
+fn urgencies(output: Output) -> List<Urgency> { output.turns.map(turn => turn.urgency) }
+
 test "duty passes from a task to a waiting one, and then to the background task" {
   outcome = run(on_two_cpus([
     Job { name: "a", actions: [:log("first line")] },
@@ -227,6 +229,25 @@ test "nested interrupts on two CPUs don't wait for each other's consoles" {
   expect run(scenario).elapsed < 1s
 }
 
+test "after an emergency, a job's next message has the job's own urgency again" {
+  jobs = [Job { name: "a", actions: [:emergency("skid"), :log("x".repeat(100))] }]
+  output = run(with_instant_storing(jobs)).consoles[0]
+  expect turns(output)
+    == [("a", 8, :caught_up), ("a", 64, :left_to_background), ("background", 40, :caught_up)]
+  expect urgencies(output) == [:emergency, :task, :background]
+}
+
+test "an NMI logs as an interrupt" {
+  outcome = run(with_instant_storing([
+    Job { name: "task", actions: [:log("engine started")] },
+    Job { name: "nmi", kind: :nmi, cpu: 1, start: 1ms, actions: [:log("tick")] },
+  ]))
+
+  expect turns(outcome.consoles[0])
+    == [("task", 4, :taken_over), ("nmi", 16, :left_to_background), ("background", 6, :caught_up)]
+  expect urgencies(outcome.consoles[0]) == [:task, :interrupt, :background]
+}
+
 test "a task doesn't wait behind an emergency" {
   outcome = run(on_two_cpus([
     Job { name: "brakes", actions: [:emergency("no air")] },
@@ -258,6 +279,16 @@ test "ready jobs run from the highest down, and equal ones in the order that the
   ]))
 
   expect texts(outcome.consoles[0]) == ["#0 a", "#1 b", "#2 c", "#3 d"]
+}
+
+test "an NMI doesn't preempt another on its CPU" {
+  outcome = run(with_instant_storing([
+    Job { name: "first", kind: :nmi, actions: [:work(5ms), :log("a")] },
+    Job { name: "second", kind: :nmi, start: 1ms, actions: [:log("b")] },
+  ]))
+
+  expect outcome.consoles[0].lines
+    == [Line { time: 10ms, text: "#0 a" }, Line { time: 15ms, text: "#1 b" }]
 }
 
 test "a logger that's refused a slot reports it without waiting for the stalled writer" {
