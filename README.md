@@ -10,7 +10,7 @@ In the demo, a truck's steering task logs one line to a 9600 baud port just befo
 - **Records** go in a fixed number of slots. One is reserved, written and then committed, and only then gets its number, so an interrupted writer holds up nobody. A full log overwrites its oldest record.
 - **Each console** has its own position, and prints `** missed 2 records, 3 in all **` if it falls behind.
 - **Whoever logs takes a turn** at printing, of at most their allowance in bytes. Then the console passes to a logger that's waiting, or is left to a background task. The next owner carries on from the same byte.
-- **A more urgent context takes over** at a safe point, which is any moment between two chunks. From least to most urgent, they are `:background`, `:task`, `:interrupt`, `:emergency` and `:panic`.
+- **A more urgent context takes over** at a safe point, which is any moment between two chunks. From least to most urgent, they are `:background`, `:task`, `:interrupt`, `:emergency` and `:panic`. All interrupts and NMIs are equally urgent, so one that can't wait should raise an emergency.
 - **A panic** shuts out everyone else and has no allowance. As a last resort it can seize a console in the middle of a chunk, and then prints that line again.
 
 ## Using the log
@@ -58,7 +58,7 @@ the task sent 16 bytes
 
 Put a limit on how long you try again after `:wait`, and then `leave`. An owner that has hung, or is held up by an interrupt, keeps its console meanwhile. This matters most in a panic.
 
-To panic, get a context from `start_panic(cpu)`, log with it, and request a turn on each console. If one still `has_backlog` after that, stop the other CPUs and get its turn from `seize`.
+To panic, get a context from `start_panic(cpu)`, log with it, and request a turn on each console. If one still `has_backlog` after that, stop the other CPUs and get its turn from `seize`. Print like this after each message, since a panic's own lines can be overwritten when the log fills up.
 
 ## Simulating a computer
 ```stet
@@ -133,6 +133,6 @@ The claims are beside the code, and proved.stet has those about several calls. T
 
 **Not checked** is whether a Reservation or a Turn came from this log. One from another log can act for somebody else, and so commit their half-written record.
 
-**Only tested,** by examples and by random interleavings and scenarios: that `print` hands each chunk to your function, a whole panic that waits for a console, and all of the simulator, including its delays and its waking of the background task. What's proved of `print` is proved for the functions that this package passes to it.
+**Only tested,** by examples and by random interleavings and scenarios: that `print` hands each chunk to your function, a whole panic that waits for a console, and all of the simulator, including its delays, the limits on its waits and its waking of the background task. The delays are compared with those from a second run that has no logging, except for a stretch that a panic cuts short. What's proved of `print` is proved for the functions that this package passes to it.
 
 On the machine that it was written on, bench/main.stet stores a 66-byte message in about 16 ns, and stores and prints one in about 70 ns. It simulates a million messages in 7 seconds.
