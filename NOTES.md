@@ -5,7 +5,7 @@ There are none.
 
 ## Rules that must always hold
 1. A half-written record is never printed.
-2. Each console prints records in order, and reports exactly how many it missed.
+2. Each console prints the records that it wants in order, and reports as missed exactly those that it wanted and will never print. Once it has caught up, its printed, missed and skipped records add up to all that were asked for, apart from those being written or shut out.
 3. Outside a panic, nobody prints more in a turn than their allowance.
 4. A more urgent context can take the console from a less urgent one, but never the reverse, and only a panic does so between safe points.
 5. No line is forgotten: while a console has something to print, somebody owns it or the background task is called for.
@@ -15,16 +15,24 @@ There are none.
 9. A valid call never stops the program, even in a panic.
 10. Unless a panic cuts it short, a job's delay is all the time that logging cost it. It's never less than its own storing, waiting and printing. Where nobody logs, nobody is delayed.
 11. However small `patience` is, it never makes an emergency or a panic give up a wait.
+12. A record that a console needs is never overwritten while the log has a committed record that's less severe, or one that no console needs.
+13. No threshold keeps an emergency's or a panic's message off a console.
+14. Storing a message, and finding a console's next line, take no longer in a larger log, however many records are skipped.
 
 ## Other rules
-- An allowance is a number of bytes on one console, and a logger takes one turn on each console.
+- An allowance is a number of bytes on one console, and a logger takes one turn on each console that wants its message.
 - An emergency has an allowance, which can be larger than a task's. Consoles print in order, so behind a long backlog its own line may be left to a later turn.
 - All interrupts and NMIs are equally urgent, so an NMI waits out a low interrupt's turn. One that can't wait raises an emergency.
 - Records are numbered and printed in the order that they were committed, and not reserved.
-- A record is missed if it's overwritten before a console begins it, if it's abandoned, or if it's refused because every slot is being written. The last two have no number, so a console reports them with its next line.
-- A panic abandons the records that are half written. Messages from other contexts after that are refused with `:panicking`. They aren't missed records, or a stray CPU could keep the panic printing reports forever.
+- A message is debug, info, warning or error. That's given when its record is reserved, and is info by default. Its line is `#7/D text`, `#7 text`, `#7/W text` or `#7/E text`.
+- A message from an emergency or a panic counts as more severe than an error, and all of those count the same. It keeps the mark of the severity that it was given. Severity has no bearing on who may take a console, or on allowances.
+- A console *wants* the records that are at least as severe as its threshold, which is set when the log is made and is debug by default. It *skips* the others, which cause no turn, wait, report or call for the background task. One counts as skipped from when it's committed, abandoned or refused.
+- A console *needs* a record that it wants and hasn't begun. It begins a record together with any report in front of it.
+- A full log overwrites a record that no console needs. If there's none, it overwrites the oldest of the least severe, even for a message that's less severe still.
+- A console misses a record that it wants if that's overwritten before it begins it, is abandoned, or is refused because every slot is being written. It reports that in front of the next line that it begins, even if that's an older record's.
+- A panic abandons the records that are half written. Messages from other contexts after that are refused with `:panicking`. They're neither skipped nor missed, or a stray CPU could keep the panic printing reports forever.
 - A panic may seize a console as a last resort, if its owner never reaches a safe point. It then repeats the line that was cut off.
-- A panic's own lines can be overwritten like any others, so it should print after each message.
+- A panic can overwrite its own lines once the log has only emergencies' and panics' left, so it should print after each message.
 - During a panic the background task is never called for. The panic takes its place in rule 5, and has to print on every console.
 - The first CPU to panic wins. It may panic again, and the inner panic takes over from the outer one.
 - Text beyond the record size is cut between characters, and its line ends with ` [truncated]`.
@@ -35,6 +43,8 @@ There are none.
 - An ordinary logger outranks the background task, so a task that floods the log pays for a turn with each message that it can get one for.
 - A context that lands on its own CPU's owner in the middle of a chunk can't wait for it. Unless it's a panic, it leaves its record to be printed later.
 - A Reservation or a Turn only means something to the log that gave it out, and keeping it with that log is the caller's job.
+- In the simulator, a logger asks for a turn only on the consoles that want its message, whether or not it got a slot. It doesn't wake the others' background tasks either.
+- A run's text has `Skipped: 5` after a console's lines, unless the count is 0.
 - In the simulator, a job that wakes just as another's work is done can still preempt it. That goes for the run without logging too, which delays are measured against.
 - A panicking job's last stretch ends when its panic has printed, and would have ended when it got to the panic. That earlier panic isn't taken to stop anybody else's work.
 - In the simulator, the limit on a wait goes by the message's urgency, and not the job's kind. It starts again for each message and each console.
