@@ -15,11 +15,13 @@ import ./core/cursor { Cursor }
 import ./core/duty { Duty }
 import ./core/outlet as outlets { Outlet }
 import ./core/records { Records }
+import ./core/severity as severities { Grade }
 
 pub type Urgency = contexts.Urgency
 pub type Context = contexts.Context
 pub type Allowance = contexts.Allowance
 pub type Allowances = contexts.Allowances
+pub type Severity = severities.Severity
 pub type Reservation = records.Reservation
 pub type Closed = records.Closed
 pub type Ending = duty.Ending
@@ -63,7 +65,9 @@ pub type KernelLog { records: Records, consoles: List<Outlet>, panic_cpu: Size? 
 
   // Only its own writer or a panic touches a half-written record.
   claim every pub method except [write, commit, abandon, start_panic] {
-    every open: Reservation { old @draft(open) is none or @draft(open) == old @draft(open) }
+    every open: Reservation {
+      old @draft(open) is none or @records.draft(open) == old @records.draft(open)
+    }
   }
 
   // A reservation that has been closed never opens again, even when its slot is reused.
@@ -172,8 +176,16 @@ pub spec fn KernelLog.prints_alone(self, turn: Turn) -> Bool {
 
 // What has been written under a reservation, or none if it isn't open.
 pub spec fn KernelLog.draft(self, reservation: Reservation) -> List<u8>? {
-  @records.draft(reservation)
+  @records.draft(reservation)?.text
 }
+
+// The grade that a reservation was opened with, or none if it isn't open.
+spec fn KernelLog.draft_grade(self, reservation: Reservation) -> Grade? {
+  @records.draft(reservation)?.grade
+}
+
+// The grade of a committed record, or none if it isn't stored.
+spec fn KernelLog.grade(self, sequence: Int) -> Grade? { @records.stored(sequence)?.grade }
 
 pub spec fn KernelLog.record_size(self) -> Int { @records.record_size }
 
@@ -230,7 +242,9 @@ fn KernelLog.is_shut_out(self, context: Context) -> Bool {
 }
 
 spec fn KernelLog.left_other_drafts(self, before: KernelLog, own: Reservation) -> Bool {
-  every other: Reservation { other == own or @draft(other) == before.draft(other) }
+  every other: Reservation {
+    other == own or @records.draft(other) == before.records.draft(other)
+  }
 }
 
 // A message is only refused in somebody else's panic, or if every slot is being written.
@@ -240,25 +254,31 @@ spec fn KernelLog.refusal(self, context: Context) -> Refusal? {
 }
 
 // Opens an empty record, overwriting the oldest one if it has to. Commit it or abandon it.
-pub fn KernelLog.reserve(edit self, context: Context) -> Reservation fails Refusal {
+pub fn KernelLog.reserve(edit self, context: Context, severity: Severity = :info) -> Reservation
+    fails Refusal {
   require @is_valid_context(context)
 
   claim @records.attempts() == old @records.attempts() + if @is_shut_out(context) { 0 } else { 1 }
   claim if old @refusal(context) is some(reason) {
     fails reason
   } else {
-    succeeds and old @draft(result) is none and @draft(result) == some([])
+    succeeds
+      and old @draft(result) is none
+      and @draft(result) == some([])
+      and @draft_grade(result) == Grade.of(context, severity)
   }
 
   if @is_shut_out(context) { fail :panicking }
-  @records.reserve() else fail :full
+  @records.reserve(Grade.of(context, severity)) else fail :full
 }
 
 // Adds to the record's text. What doesn't fit is cut off, and the consoles say so.
 pub fn KernelLog.write(edit self, reservation: Reservation, text: [u8]) fails Closed {
   claim @left_other_drafts(old self, reservation)
   claim if old @draft(reservation) is some(earlier) {
-    succeeds and @draft(reservation) == some(earlier + text)
+    succeeds
+      and @draft(reservation) == some(earlier + text)
+      and @draft_grade(reservation) == old @draft_grade(reservation)
   } else {
     fails and identical(self, old self)
   }
@@ -274,6 +294,7 @@ pub fn KernelLog.commit(edit self, reservation: Reservation) -> ignorable Size f
       and result == old @records.next
       and @records.next == result + 1
       and @holds(result, text)
+      and @grade(result) == old @draft_grade(reservation)
   } else {
     fails and identical(self, old self)
   }
@@ -290,7 +311,12 @@ pub fn KernelLog.abandon(edit self, reservation: Reservation) fails Closed {
 }
 
 // Reserves, writes and commits a record in one step.
-pub fn KernelLog.append(edit self, context: Context, text: [u8]) -> ignorable Size fails Refusal {
+pub fn KernelLog.append(
+  edit self,
+  context: Context,
+  text: [u8],
+  severity: Severity = :info,
+) -> ignorable Size fails Refusal {
   require @is_valid_context(context)
   claim @records.attempts() == old @records.attempts() + if @is_shut_out(context) { 0 } else { 1 }
   claim if old @refusal(context) is some(reason) {
@@ -300,6 +326,7 @@ pub fn KernelLog.append(edit self, context: Context, text: [u8]) -> ignorable Si
       and result == old @records.next
       and @records.next == result + 1
       and @holds(result, text)
+      and @grade(result) == Grade.of(context, severity)
   }
 
   // Its line is the last that each console has to print.
@@ -307,7 +334,7 @@ pub fn KernelLog.append(edit self, context: Context, text: [u8]) -> ignorable Si
     every console in 0..@consoles.size { cursor.ends_with(@backlog(console), @line(result)) }
   }
 
-  reservation = @reserve(context)
+  reservation = @reserve(context, severity)
   {
     @write(reservation, text)
     @commit(reservation)

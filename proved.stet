@@ -1,16 +1,16 @@
 // Laws about several calls. This file is only here for its proofs, and users can't import it.
-import ./anylog { Allowances, Context, KernelLog, Reservation, Turn }
+import ./anylog { Allowances, Context, KernelLog, Reservation, Severity, Turn }
 import ./core/cursor { ends_with }
 import ./core/line { record_line }
 import ./core/ticket { take_ticket }
 
 // There's a case for each step that changes a log.
 pub type Event =
-  | reserve(Context)
+  | reserve(Context, Severity)
   | write(Reservation, List<u8>)
   | commit(Reservation)
   | abandon(Reservation)
-  | append(Context, List<u8>)
+  | append(Context, List<u8>, Severity)
   | request(Size, Context)
   | begin_chunk(Turn, Size)
   | end_chunk(Turn)
@@ -31,11 +31,13 @@ fn apply(edit log: KernelLog, event: Event, watched: Turn) -> Size {
   claim terminates
 
   match event {
-    :reserve(context) => _ = log.reserve(context) catch _ { return 0 }
+    :reserve(context, severity) => _ = log.reserve(context, severity) catch _ { return 0 }
     :write(reservation, text) => log.write(reservation, text) catch _ {}
     :commit(reservation) => _ = log.commit(reservation) catch _ { return 0 }
     :abandon(reservation) => log.abandon(reservation) catch _ {}
-    :append(context, text) => _ = log.append(context, text) catch _ { return 0 }
+    :append(context, text, severity) => {
+      _ = log.append(context, text, severity) catch _ { return 0 }
+    }
     :request(console, context) => _ = log.request_turn(console, context)
     :begin_chunk(turn, max_size) => {
       if log.begin_chunk(turn, max_size) == :send and turn == watched {
@@ -60,7 +62,7 @@ spec fn is_genuine(log: KernelLog, context: Context) -> Bool {
 spec fn is_valid(log: KernelLog, event: Event) -> Bool {
   match event {
     :write(_, _) | :commit(_) | :abandon(_) | :panic(_) => true
-    :reserve(context) | :append(context, _) => is_genuine(log, context)
+    :reserve(context, _) | :append(context, _, _) => is_genuine(log, context)
     :request(console, context) => console < log.console_count() and is_genuine(log, context)
     :begin_chunk(turn, size) => log.has_issued(turn) and not log.is_sending(turn) and size >= 1
     :end_chunk(turn) => log.has_issued(turn)
@@ -134,12 +136,18 @@ pub fn panic_shuts_others_out(
 }
 
 // Whatever state the log is in, a panic can store its message, and then take any console to print.
-pub fn panic_gets_through(edit log: KernelLog, cpu: Size, text: [u8], console: Size) -> Bool {
+pub fn panic_gets_through(
+  edit log: KernelLog,
+  cpu: Size,
+  text: [u8],
+  severity: Severity,
+  console: Size,
+) -> Bool {
   require not log.is_panicking(), console < log.console_count()
   claim result
 
   context = log.start_panic(cpu) else return false
-  _ = log.append(context, text) catch _ { return false }
+  _ = log.append(context, text, severity) catch _ { return false }
   turn = log.seize(console, context) else return false
   log.begin_chunk(turn, 1) == :send
 }
@@ -169,6 +177,7 @@ pub fn panic_is_printed(
   edit log: KernelLog,
   cpu: Size,
   text: [u8],
+  severity: Severity,
   console: Size,
   max_size: Size,
 ) -> ProofOnly<Bool> {
@@ -179,9 +188,9 @@ pub fn panic_is_printed(
   claim result
 
   context = log.start_panic(cpu) else return proof_only(false)
-  sequence = log.append(context, text) catch _ { return proof_only(false) }
+  sequence = log.append(context, text, severity) catch _ { return proof_only(false) }
   spec message = if text.size <= log.record_size() {
-    record_line(sequence, text, false)
+    record_line(sequence, severity, text, false)
   } else {
     log.line(sequence)
   }

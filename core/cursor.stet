@@ -50,7 +50,7 @@ pub spec fn Cursor.backlog(self, records: Records) -> [u8] {
 
 pub spec fn line_of(records: Records, sequence: Int) -> [u8] {
   record = records.stored(sequence) else return []
-  line.record_line(sequence, record.bytes(), record.is_truncated)
+  line.record_line(sequence, record.grade.severity, record.bytes(), record.is_truncated)
 }
 
 pub spec fn lines_from(records: Records, sequence: Int) -> [u8] {

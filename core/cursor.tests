@@ -1,5 +1,7 @@
-fn append(edit records: Records, text: [u8]) {
-  reservation = records.reserve() else panic("the test left a slot")
+import ./severity { Grade, Severity }
+
+fn append(edit records: Records, text: [u8], severity: Severity = :info) {
+  reservation = records.reserve(Grade { severity }) else panic("the test left a slot")
   records.write(reservation, text)
   _ = records.commit(reservation)
 }
@@ -64,7 +66,7 @@ test "a record can't forge a line" {
 
 test "the longest line fits" {
   var records = Records.new(1, 8), longest = Buffer.new(line.max_size(8))
-  append(edit records, [u8(0x7f); 9])
+  append(edit records, [u8(0x7f); 9], :error)
   line.add_report(edit longest, 1 << 56, 1 << 56)
   line.add_record(edit longest, 1 << 56, records.get(0))
   expect longest.bytes().ends_with(`\x7f`.repeat(8) + " [truncated]\n")

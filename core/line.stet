@@ -1,13 +1,14 @@
 // What records, and reports of missed records, look like on a console.
 import ./buffer { Buffer }
 import ./records { Record }
+import ./severity { Severity }
 
 const escape_size = 4
 const max_digits = 19
 const hex_digits = "0123456789abcdef"
 
 const report_size = 31 + 2 * max_digits  // The words and the numbers of the longest report.
-const framing_size = 15 + max_digits     // All of a record's line apart from its text.
+const framing_size = 17 + max_digits     // All of a record's line apart from its text.
 
 // A record could use these to forge a line, or to redraw the ones above it.
 const control_bytes = ascii_set_where(byte => (byte < ' ' and byte != '\t') or byte == 0x7f)
@@ -19,9 +20,18 @@ pub spec fn report_line(missed: Int, total: Int) -> [u8] {
   "** missed ".bytes + decimal(missed) + noun + decimal(total) + " in all **\n".bytes
 }
 
-pub spec fn record_line(sequence: Int, text: [u8], is_truncated: Bool) -> [u8] {
+pub spec fn record_line(sequence: Int, severity: Severity, text: [u8], is_truncated: Bool) -> [u8] {
   ending = if is_truncated { " [truncated]\n".bytes } else { "\n".bytes }
-  "#".bytes + decimal(sequence) + " ".bytes + escaped(text) + ending
+  "#".bytes + decimal(sequence) + mark(severity) + " ".bytes + escaped(text) + ending
+}
+
+spec fn mark(severity: Severity) -> [u8] {
+  match severity {
+    :debug => "/D".bytes
+    :info => []
+    :warning => "/W".bytes
+    :error => "/E".bytes
+  }
 }
 
 spec fn escaped(text: [u8]) -> [u8] { text.flat_map(byte => escaped_byte(byte)) }
@@ -38,8 +48,13 @@ spec fn hex_digit(value: u8) -> u8 {
 }
 
 // No text can end its line early to forge another, or send the terminal an ASCII control byte.
-pub proof fn record_is_one_line(sequence: Size, text: [u8], is_truncated: Bool) {
-  spec printed = record_line(sequence, text, is_truncated)
+pub proof fn record_is_one_line(
+  sequence: Size,
+  severity: Severity,
+  text: [u8],
+  is_truncated: Bool,
+) {
+  spec printed = record_line(sequence, severity, text, is_truncated)
 
   claim printed[0] == '#' and printed[printed.size - 1] == '\n'
   claim every byte in printed[..printed.size - 1] { byte == '\t' or (byte >= ' ' and byte != 0x7f) }
@@ -68,11 +83,18 @@ pub fn add_report(edit line: Buffer, missed: Size, total: Size) {
 pub fn add_record(edit line: Buffer, sequence: Size, record: Record) {
   proved require line.room() >= framing_size + escape_size * record.bytes().size
   claim line.bytes()
-    == (old line).bytes() + record_line(sequence, record.bytes(), record.is_truncated)
+    == (old line).bytes()
+      + record_line(sequence, record.grade.severity, record.bytes(), record.is_truncated)
 
   line.extend("#")
   add_number(edit line, sequence)
-  line.extend(" ")
+  match record.grade.severity {
+    :debug => line.extend("/D ")
+    :info => line.extend(" ")
+    :warning => line.extend("/W ")
+    :error => line.extend("/E ")
+  }
+
   add_escaped(edit line, record.bytes())
   line.extend(if record.is_truncated { " [truncated]\n" } else { "\n" })
 }

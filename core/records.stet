@@ -4,6 +4,7 @@
 // committed. So a writer that's interrupted holds up nobody: it keeps one slot, and the rest go
 // around it. When no slot is vacant, the oldest committed record gives up its own.
 import ./buffer { Buffer }
+import ./severity { Grade }
 import ./ticket { take_ticket }
 
 // The right to write one record. The ticket tells it from later uses of the same slot.
@@ -18,6 +19,7 @@ Closed is Shown {
 
 pub type Record {
   text: Buffer,
+  pub readonly grade: Grade = Grade {},
   pub readonly is_truncated: Bool = false,
   pub readonly written: ProofOnly<List<u8>> = proof_only([]),  // All that its writer gave it.
 }
@@ -34,7 +36,8 @@ pub spec fn Record.capacity(self) -> Int { @text.capacity() }
 
 pub fn Record.bytes(self) -> [u8] { @text.bytes() }
 
-fn Record.clear(edit self) {
+fn Record.reset(edit self, grade: Grade) {
+  @grade = grade
   @text.truncate(0)
   @is_truncated = false
   @written = proof_only([])
@@ -42,7 +45,7 @@ fn Record.clear(edit self) {
 
 // Keeps as much as fits. Nothing is added after a cut, since that would hide a gap in the text.
 fn Record.extend(edit self, bytes: [u8]) {
-  claim @written == old @written + bytes, @capacity() == old @capacity()
+  claim @written == old @written + bytes, @capacity() == old @capacity(), @grade == old @grade
 
   @written = proof_only(@written + bytes)
   if @is_truncated { return }
@@ -132,9 +135,13 @@ pub spec fn Records.stored(self, sequence: Int) -> Record? {
   if @first <= sequence < @next { @slots.get(@slot_of(sequence))?.record } else { none }
 }
 
+pub spec data Draft { grade: Grade, text: List<u8> }
+
 // What has been written under a reservation, or none if it isn't open.
-pub spec fn Records.draft(self, reservation: Reservation) -> List<u8>? {
-  if @is_open(reservation) { @slots[reservation.slot].record.written } else { none }
+pub spec fn Records.draft(self, reservation: Reservation) -> Draft? {
+  if not @is_open(reservation) { return none }
+  record = @slots[reservation.slot].record
+  Draft { grade: record.grade, text: record.written }
 }
 
 // Whether the reservation was given out, and has since been committed or abandoned.
@@ -160,10 +167,10 @@ pub fn Records.new(capacity: Size, record_size: Size) -> Records {
 }
 
 // Opens an empty record. If every slot is being written, it counts a lost record and returns none.
-pub fn Records.reserve(edit self) -> Reservation? {
+pub fn Records.reserve(edit self, grade: Grade = Grade {}) -> Reservation? {
   claim @attempts() == old @attempts() + 1, @next == old @next
   claim (result is none) == (old @open_count() == @slots.size)
-  claim if result is some(opened) { @draft(opened) == some([]) }
+  claim if result is some(opened) { @draft(opened) == Draft { grade, text: [] } }
 
   // It only overwrites a record if there's no other room.
   claim @first == old @first or (@first == old @first + 1 and old @vacant_count == 0)
@@ -184,7 +191,7 @@ pub fn Records.reserve(edit self) -> Reservation? {
 
   edit slot = @slots[index]
   slot.status = :open(ticket)
-  slot.record.clear()
+  slot.record.reset(grade)
   Reservation { slot: index, ticket }
 }
 
@@ -195,7 +202,9 @@ pub fn Records.is_open(self, reservation: Reservation) -> Bool {
 pub fn Records.write(edit self, reservation: Reservation, bytes: [u8]) fails Closed {
   claim fails == not (old self).is_open(reservation)
   claim @attempts() == old @attempts(), @next == old @next, @lost == old @lost
-  claim if old @draft(reservation) is some(text) { @draft(reservation) == some(text + bytes) }
+  claim if old @draft(reservation) is some(draft) {
+    @draft(reservation) == Draft { ..draft, text: draft.text + bytes }
+  }
 
   claim every index in 0..@slots.size {
     index == reservation.slot or identical(@slots[index], old @slots[index])
