@@ -235,3 +235,32 @@ test "a line has the mark of the severity that it was given, whoever logged it" 
   log.commit(log.reserve(context))
   expect log.output(task) == "#0/D debug\n#1 info\n#2/W warning\n#3/E error\n#4/W \n#5 \n"
 }
+
+test "a full log overwrites the oldest of the least severe, even for a lesser message" {
+  var log = KernelLog.new(3, 32, [Allowances {}])
+  for severity in [Severity.error, :warning, :warning, :debug] { log.append(task, "x", severity) }
+  expect log.output(background) == "** missed 1 record, 1 in all **\n#0/E x\n#2/W x\n#3/D x\n"
+}
+
+test "a full log first overwrites a record that every console has begun, however severe" {
+  var log = KernelLog.new(2, 32, [Allowances { task: 1 }, Allowances { task: 1 }])
+  log.append(Context { cpu: 0, urgency: :emergency }, "skid")
+  log.append(task, "a", :debug)
+  has_begun = each(false, true)
+  expect log.output(task) == "#"
+  if has_begun { expect log.output(task, console: 1) == "#" }
+
+  log.append(task, "b", :debug)
+  kept = if has_begun { "#1/D a\n" } else { "** missed 1 record, 1 in all **\n" }
+  expect log.output(background) == "0 skid\n{kept}#2/D b\n"
+}
+
+test "an emergency's records outlast errors, and are all as severe as each other" {
+  emergency = Context { cpu: 0, urgency: :emergency }
+  var log = KernelLog.new(2, 32, [Allowances {}])
+  log.append(emergency, "first", :error)
+  log.append(task, "error", :error)
+  log.append(emergency, "second", :debug)
+  context = log.panic_on(0, "halt")
+  expect log.output(context) == "** missed 2 records, 2 in all **\n#2/D second\n#3 halt\n"
+}

@@ -4,29 +4,35 @@
 // stays with the console and not with whoever is printing, so a line can change hands halfway.
 import ./buffer { Buffer }
 import ./line
-import ./records { Records }
+import ./records { Place, Records }
+import ./severity { Rank, rank_count }
 
 pub const restart_notice = "\n** cut off by a panic, printing again **\n"
 
 pub type Cursor {
-  line: Buffer,         // This always begins with restart_notice, which is normally skipped.
-  sent: Size,           // The bytes of line before this have gone out.
-  lost_seen: Size = 0,  // How many of the log's lost records this console has reported.
+  line: Buffer,  // This always begins with restart_notice, which is normally skipped.
+  sent: Size,    // The bytes of line before this have gone out.
 
-  // The sequence number that the console expects next.
+  // The sequence number after that of the last record that the console began.
   pub readonly position: Size = 0,
+
+  // The same for each rank, as an index in that rank's queue.
+  indexes: [Size; rank_count] = [0; rank_count],
 
   // These include the line that it has begun.
   pub readonly printed: Size = 0,
   pub readonly missed: Size = 0,
 } where sent <= line.size
-  // Every record that it has gone past was either printed or reported.
-  claim @printed + @missed == @position + @lost_seen
   claim restart_notice.size <= @line.size and @line.bytes()[..restart_notice.size] == restart_notice
 
 pub spec fn Cursor.follows(self, records: Records) -> Bool {
   @position <= records.next
-    and @lost_seen <= records.lost
+    and @printed + @missed + @needed_count(records) <= records.next + records.lost
+    and (every rank, queue in records.queues { @indexes[rank] <= queue.next })
+    and (every sequence, place in records.places {
+      not records.is_stored(sequence)
+        or (sequence < @position) == (place.index < @indexes[place.rank])
+    })
     and records.record_size <= Size.max_items()
     and @line.capacity() >= restart_notice.size + line.max_size(records.record_size)
 }
@@ -34,18 +40,34 @@ pub spec fn Cursor.follows(self, records: Records) -> Bool {
 // The line that's being printed, from its first byte.
 pub spec fn Cursor.whole_line(self) -> [u8] { @line.bytes()[restart_notice.size..] }
 
-// The oldest record that's still stored, and that the console hasn't begun.
-pub spec fn Cursor.next_sequence(self, records: Records) -> Int { max(@position, records.first) }
+// Whether the record is stored, and the console has yet to begin it.
+pub spec fn Cursor.needs(self, records: Records, sequence: Int) -> Bool {
+  sequence >= @position and records.is_stored(sequence)
+}
 
-// Whatever came before that record and wasn't printed has been missed, and so has each lost record.
+// The first stored record from this number on, or else the number after the newest.
+pub spec fn first_from(records: Records, sequence: Int) -> Int {
+  claim sequence <= result <= max(sequence, records.next)
+  claim result >= records.next or records.is_stored(result)
+  claim every earlier in sequence..result { not records.is_stored(earlier) }
+  decreases records.next - sequence
+
+  if sequence >= records.next or records.is_stored(sequence) { return sequence }
+  first_from(records, sequence + 1)
+}
+
+// The oldest record that the console needs.
+pub spec fn Cursor.next_sequence(self, records: Records) -> Int { first_from(records, @position) }
+
+// It has missed each record that it hasn't printed and doesn't still need.
 pub spec fn Cursor.next_report(self, records: Records) -> [u8] {
-  total = @next_sequence(records) + records.lost - @printed
+  total = records.next + records.lost - @printed - @needed_count(records)
   if total > @missed { line.report_line(total - @missed, total) } else { [] }
 }
 
 // All that the console has left to print, if nothing more is logged.
 pub spec fn Cursor.backlog(self, records: Records) -> [u8] {
-  @unsent() + @next_report(records) + lines_from(records, @next_sequence(records))
+  @unsent() + @next_report(records) + lines_from(records, @position)
 }
 
 pub spec fn line_of(records: Records, sequence: Int) -> [u8] {
@@ -56,8 +78,9 @@ pub spec fn line_of(records: Records, sequence: Int) -> [u8] {
 pub spec fn lines_from(records: Records, sequence: Int) -> [u8] {
   decreases records.next - sequence
 
-  if sequence >= records.next { return [] }
-  line_of(records, sequence) + lines_from(records, sequence + 1)
+  first = first_from(records, sequence)
+  if first >= records.next { return [] }
+  line_of(records, first) + lines_from(records, first + 1)
 }
 
 pub spec fn ends_with(bytes: [u8], last: [u8]) -> Bool {
@@ -67,13 +90,14 @@ pub spec fn ends_with(bytes: [u8], last: [u8]) -> Bool {
 proof fn newest_line_is_last(records: Records, sequence: Int) {
   about lines_from
 
-  require sequence < records.next
+  require sequence < records.next, records.is_stored(records.next - 1)
 
   claim ends_with(lines_from(records, sequence), line_of(records, records.next - 1))
 
   decreases records.next - sequence
 
-  if sequence + 1 < records.next { newest_line_is_last(records, sequence + 1) }
+  first = first_from(records, sequence)
+  if first + 1 < records.next { newest_line_is_last(records, first + 1) }
 }
 
 // It's still on the line that it had begun, or else at the start of the one that was due.
@@ -95,7 +119,43 @@ pub fn Cursor.has_backlog(self, records: Records) -> Bool {
   claim if @follows(records) and not result { @printed + @missed == records.next + records.lost }
   claim if @follows(records) { result == (@backlog(records).size > 0) }
 
-  @sent < @line.size or @position < records.next or @lost_seen < records.lost
+  @sent < @line.size or @printed + @missed < records.next + records.lost
+}
+
+// Says whether the console has yet to begin the stored record at this place.
+pub fn Cursor.needs_place(self, place: Place) -> Bool { place.index >= @indexes[place.rank] }
+
+// Returns the index of the oldest record of a rank that the console needs, or the queue's end.
+fn Cursor.next_index(self, records: Records, rank: Rank) -> Size {
+  max(@indexes[rank], records.queues[rank].first)
+}
+
+fn Cursor.needed_count(self, records: Records) -> Int {
+  var count = 0
+  for rank in 0..rank_count {
+    count += records.queues[rank].next - @next_index(records, rank)
+  }
+
+  count
+}
+
+// Returns the place of the oldest record that the console needs.
+fn Cursor.next_place(self, records: Records) -> Place? {
+  proved require @follows(records)
+  claim result == records.places.get(@next_sequence(records))
+
+  var oldest: Place? = none, oldest_sequence = records.next
+  for rank in 0..rank_count {
+    place = Place { rank, index: @next_index(records, rank) }
+    if place.index == records.queues[rank].next { continue }
+    sequence = records.sequence_at(place)
+    if sequence < oldest_sequence {
+      oldest = place
+      oldest_sequence = sequence
+    }
+  }
+
+  oldest
 }
 
 // Returns the part of the current line that hasn't gone out.
@@ -116,10 +176,13 @@ pub fn Cursor.refill(edit self, records: Records) {
   proved require @follows(records)
   claim @follows(records)
 
-  // It only skips records that are gone, and prints at most the one after them.
-  claim @position - old @position - (@printed - old @printed)
-    <= max(records.first - old @position, 0)
-  claim old @printed <= @printed <= old @printed + 1, @position >= old @position
+  // It goes past no record that it needs, apart from the one that it begins, which it counts.
+  spec due = (old self).next_sequence(records)
+  claim if old @unsent().size == 0 and due < records.next {
+    @position == due + 1 and @printed == old @printed + 1
+  } else {
+    @position == old @position and @printed == old @printed
+  }
 
   claim @went_on_from(old self, records), @backlog(records) == old @backlog(records)
 
@@ -127,16 +190,14 @@ pub fn Cursor.refill(edit self, records: Records) {
   @sent = restart_notice.size
   @line.truncate(restart_notice.size)
 
-  sequence = max(@position, records.first)
-  missed = (sequence - @position) + (records.lost - @lost_seen)
-  @position = sequence
-  @lost_seen = records.lost
+  missed = records.next + records.lost - @printed - @missed - @needed_count(records)
   @missed += missed
   if missed > 0 { line.add_report(edit @line, missed, @missed) }
 
-  if sequence < records.next {
-    line.add_record(edit @line, sequence, records.get(sequence))
-    @position += 1
-    @printed += 1
-  }
+  place = @next_place(records) else return
+  sequence = records.sequence_at(place)
+  line.add_record(edit @line, sequence, records.get(place))
+  @position = sequence + 1
+  @indexes[place.rank] = place.index + 1
+  @printed += 1
 }

@@ -1,7 +1,9 @@
 import ./severity { Grade, Severity }
 
 fn append(edit records: Records, text: [u8], severity: Severity = :info) {
-  reservation = records.reserve(Grade { severity }) else panic("the test left a slot")
+  grade = Grade { severity }
+  if not records.has_vacancy() { records.evict(grade.rank()) }
+  reservation = records.reserve(grade) else panic("the test left a slot")
   records.write(reservation, text)
   _ = records.commit(reservation)
 }
@@ -68,7 +70,7 @@ test "the longest line fits" {
   var records = Records.new(1, 8), longest = Buffer.new(line.max_size(8))
   append(edit records, [u8(0x7f); 9], :error)
   line.add_report(edit longest, 1 << 56, 1 << 56)
-  line.add_record(edit longest, 1 << 56, records.get(0))
+  line.add_record(edit longest, 1 << 56, records.get(Place { rank: 3, index: 0 }))
   expect longest.bytes().ends_with(`\x7f`.repeat(8) + " [truncated]\n")
 }
 

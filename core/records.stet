@@ -1,10 +1,14 @@
 // Fixed storage for records, which many contexts can be writing at once.
 //
-// A record gets its sequence number, and its place in the queue that consoles read, only when it's
+// A record gets its sequence number, and its place in a queue that consoles read, only when it's
 // committed. So a writer that's interrupted holds up nobody: it keeps one slot, and the rest go
-// around it. When no slot is vacant, the oldest committed record gives up its own.
+// around it.
+//
+// Each rank has its own queue. Consoles print in order, so the record that's best to overwrite is
+// always the oldest of some rank, and is found without a search.
 import ./buffer { Buffer }
-import ./severity { Grade }
+import ./queue { Queue }
+import ./severity { Grade, Rank, rank_count }
 import ./ticket { take_ticket }
 
 // The right to write one record. The ticket tells it from later uses of the same slot.
@@ -57,26 +61,27 @@ fn Record.extend(edit self, bytes: [u8]) {
 type Status = vacant | open(Size) | committed(Size)  // These hold a ticket and a sequence number.
 type Slot { status: Status, record: Record }
 
+// A committed record's queue, and its index there.
+pub data Place { rank: Rank, index: Size }
+
 pub type Records {
   slots: List<Slot>,
   vacant: List<Size>,  // A stack of slots, of which the first vacant_count are in use.
   vacant_count: Size,
-  queue: List<Size>,  // A ring of the committed slots, with the oldest at head.
-  head: Size = 0,
   next_ticket: Size = 0,
   pub readonly record_size: ProofOnly<Size>,
 
-  // The records that are still stored have the sequence numbers first..next.
-  pub readonly first: Size = 0,
+  pub readonly queues: [Queue; rank_count],
+
+  // The next sequence number, and the place that each earlier one was given.
   pub readonly next: Size = 0,
+  pub readonly places: ProofOnly<List<Place>> = proof_only([]),
 
   // Counts the records that never got a number, because they were refused or abandoned.
   pub readonly lost: Size = 0,
 }
-  claim @vacant.size == @slots.size,
-    @queue.size == @slots.size,
-    @head < @slots.size,
-    @first <= @next
+  claim @vacant.size == @slots.size, @places.size == @next
+  claim every queue in @queues { queue.capacity() == @slots.size and queue.next <= @next }
 
   claim every slot in @slots { slot.record.capacity() == @record_size }
   claim every pub method { @record_size == old @record_size }
@@ -88,27 +93,44 @@ pub type Records {
   // Even a refused attempt takes a ticket, so no other count can overflow before the tickets do.
   claim @next + @lost + @open_count() == @next_ticket
 
-  // Every slot is open, on the stack or in the queue, and only one of those.
-  claim @open_count() + @vacant_count + (@next - @first) == @slots.size
+  // Every slot is open, on the stack or in a queue, and only one of those.
+  claim @open_count() + @vacant_count + @stored_count() == @slots.size
   claim every i in 0..@vacant_count {
     @vacant[i] < @slots.size
       and @slots[@vacant[i]].status == :vacant
       and every j in 0..i { @vacant[i] != @vacant[j] }
   }
 
-  claim every sequence in @first..@next {
-    @slot_of(sequence) < @slots.size
-      and @slots[@slot_of(sequence)].status is :committed(n)
-      and n == sequence
+  // A stored record's number and its place lead to each other.
+  claim every rank, queue in @queues {
+    every index in queue.first..queue.next {
+      queue.pushed[index] < @slots.size
+        and @slots[queue.pushed[index]].record.grade.rank() == rank
+        and @slots[queue.pushed[index]].status is :committed(sequence)
+        and sequence < @next
+        and @places[sequence] == Place { rank, index }
+    }
+  }
+
+  claim every sequence, place in @places {
+    place.index < @queues[place.rank].next
+      and if @is_stored(sequence) {
+        @slots[@queues[place.rank].pushed[place.index]].status is :committed(n) and n == sequence
+      }
+  }
+
+  // Each queue is in the order of its records' numbers.
+  claim every later in 0..@next {
+    every earlier in 0..later {
+      @places[earlier].rank != @places[later].rank or @places[earlier].index < @places[later].index
+    }
   }
 
   // A committed record never changes, for as long as it can be read.
-  claim every pub method {
-    old @first <= @first <= old @next <= @next
-      and old @lost <= @lost
-      and every sequence in @first..old @next {
-        identical(@get(sequence), (old self).get(sequence))
-      }
+  claim every pub method except [evict] {
+    old @next <= @next and old @lost <= @lost and every sequence in 0..old @next {
+      identical(@stored(sequence), (old self).stored(sequence))
+    }
   }
 
   // A record that's being written is only changed by its own writer.
@@ -121,18 +143,25 @@ pub type Records {
 
 pub spec fn Records.capacity(self) -> Int { @slots.size }
 
-pub spec fn Records.is_full(self) -> Bool { @open_count() + (@next - @first) == @capacity() }
+pub spec fn Records.is_full(self) -> Bool { @open_count() + @stored_count() == @capacity() }
 
 pub spec fn Records.open_count(self) -> Int { @slots.count(slot => slot.status is :open(_)) }
 
-spec fn Records.slot_of(self, sequence: Int) -> Int {
-  place = @head + sequence - @first
-  @queue.get(if place < @queue.size { place } else { place - @queue.size }) else 0
+spec fn Records.stored_count(self) -> Int { @queues.sum(queue => queue.next - queue.first) }
+
+pub spec fn Records.is_stored(self, sequence: Int) -> Bool {
+  @places.get(sequence) is some(place) and place.index >= @queues[place.rank].first
 }
 
 // The committed record that has this number, unless it has been overwritten.
 pub spec fn Records.stored(self, sequence: Int) -> Record? {
-  if @first <= sequence < @next { @slots.get(@slot_of(sequence))?.record } else { none }
+  if not @is_stored(sequence) { return none }
+  place = @places[sequence]
+  @slots.get(try @queues[place.rank].pushed.get(place.index))?.record
+}
+
+pub spec fn Records.has_place(self, place: Place) -> Bool {
+  @queues[place.rank].first <= place.index < @queues[place.rank].next
 }
 
 pub spec data Draft { grade: Grade, text: List<u8> }
@@ -161,34 +190,47 @@ pub fn Records.new(capacity: Size, record_size: Size) -> Records {
     slots: List.filled(capacity, empty),
     vacant: List.filled_by(capacity, slot => Size(slot)),
     vacant_count: capacity,
-    queue: List.filled(capacity, Size(0)),
+    queues: [Queue.new(capacity); rank_count],
     record_size: proof_only(record_size),
   }
 }
 
-// Opens an empty record. If every slot is being written, it counts a lost record and returns none.
+pub fn Records.has_vacancy(self) -> Bool {
+  claim result == not @is_full()
+
+  @vacant_count > 0
+}
+
+// Forgets the oldest record of a rank, which leaves its slot vacant.
+pub fn Records.evict(edit self, rank: Rank) {
+  proved require not @queues[rank].is_empty()
+  spec victim = Place { rank, index: old @queues[rank].first }
+
+  claim @attempts() == old @attempts(), @next == old @next, @lost == old @lost, not @is_full()
+  claim every sequence, place in @places {
+    identical(@stored(sequence), if place == victim { none } else { (old self).stored(sequence) })
+  }
+
+  index = @queues[rank].pop()
+  @slots[index].status = :vacant
+  @vacant[@vacant_count] = index
+  @vacant_count += 1
+}
+
+// Opens an empty record. If no slot is vacant, it counts a lost record and returns none.
 pub fn Records.reserve(edit self, grade: Grade = Grade {}) -> Reservation? {
   claim @attempts() == old @attempts() + 1, @next == old @next
-  claim (result is none) == (old @open_count() == @slots.size)
+  claim (result is none) == old @is_full()
   claim if result is some(opened) { @draft(opened) == Draft { grade, text: [] } }
 
-  // It only overwrites a record if there's no other room.
-  claim @first == old @first or (@first == old @first + 1 and old @vacant_count == 0)
-
   ticket = take_ticket(edit @next_ticket)
-  index = if @vacant_count > 0 {
-    @vacant_count -= 1
-    @vacant[@vacant_count]
-  } else if @first < @next {
-    oldest = @queue[@head]
-    @head = wrap(@head + 1, @queue.size)
-    @first += 1
-    oldest
-  } else {
+  if @vacant_count == 0 {
     @lost += 1
     return none
   }
 
+  @vacant_count -= 1
+  index = @vacant[@vacant_count]
   edit slot = @slots[index]
   slot.status = :open(ticket)
   slot.record.reset(grade)
@@ -221,15 +263,16 @@ pub fn Records.commit(edit self, reservation: Reservation) -> Size fails Closed 
   claim if succeeds {
     result == old @next
       and @next == result + 1
-      and @first <= result
-      and identical(@get(result), old @slots[reservation.slot].record)
+      and identical(@stored(result), some(old @slots[reservation.slot].record))
   } else {
     @next == old @next
   }
 
   if not @is_open(reservation) { fail Closed {} }
   sequence = @next
-  @queue[wrap(@head + sequence - @first, @queue.size)] = reservation.slot
+  rank = @slots[reservation.slot].record.grade.rank()
+  @places = proof_only(@places + [Place { rank, index: @queues[rank].next }])
+  @queues[rank].push(reservation.slot)
   @slots[reservation.slot].status = :committed(sequence)
   @next += 1
   sequence
@@ -261,14 +304,18 @@ fn Records.vacate(edit self, index: Size) {
   @lost += 1
 }
 
-pub fn Records.get(self, sequence: Size) -> read Record {
-  require @first <= sequence < @next
-  claim @stored(sequence) is some(record) and identical(result, record)
+pub fn Records.sequence_at(self, place: Place) -> Size {
+  proved require @has_place(place)
+  claim result < @next, @places[result] == place
 
-  @slots[@queue[wrap(@head + sequence - @first, @queue.size)]].record
+  status = @slots[@queues[place.rank].get(place.index)].status
+  :committed(sequence) = status else panic("a queue has only committed records")
+  sequence
 }
 
-// Returns index % size, without the cost of a division, for an index below twice the size.
-fn wrap(index: Int, size: Size) -> Int {
-  if index < size { index } else { index - size }
+pub fn Records.get(self, place: Place) -> read Record {
+  proved require @has_place(place)
+  claim @stored(@sequence_at(place)) is some(record) and identical(result, record)
+
+  @slots[@queues[place.rank].get(place.index)].record
 }

@@ -1,11 +1,20 @@
+// These records all have one rank, so a record's index in its queue is also its number.
+const info_rank = Grade {}.rank()
+
+fn Records.record(self, sequence: Size) -> read Record {
+  @get(Place { rank: info_rank, index: sequence })
+}
+
 fn Records.open(edit self, text: Str) -> Reservation {
+  if not @has_vacancy() { @evict(info_rank) }
   reservation = @reserve() else panic("the test left a slot")
   @write(reservation, text)
   reservation
 }
 
 fn Records.texts(self) -> List<Text> {
-  List.filled_by(@next - @first, i => @get(@first + i).bytes().utf8_lossy())
+  first = @queues[info_rank].first
+  List.filled_by(@next - first, i => @record(first + i).bytes().utf8_lossy())
 }
 
 test "an interrupted writer holds up nobody, and keeps its text" {
@@ -45,15 +54,15 @@ test "text that doesn't fit is cut between characters, and nothing follows the c
   var records = Records.new(1, 4)
   long = records.open("90°°")
   _ = records.commit(long)
-  expect records.texts() == ["90°"] and records.get(0).is_truncated
+  expect records.texts() == ["90°"] and records.record(0).is_truncated
 
   split = records.open("100°")
   records.write(split, "C")
   _ = records.commit(split)
-  expect records.texts() == ["100"] and records.get(1).is_truncated
+  expect records.texts() == ["100"] and records.record(1).is_truncated
 
   _ = records.commit(records.open("full"))
-  expect records.texts() == ["full"] and not records.get(2).is_truncated
+  expect records.texts() == ["full"] and not records.record(2).is_truncated
 }
 
 test "a character that came in two writes isn't cut in half either" {
@@ -108,7 +117,7 @@ test "a record keeps as many whole characters as fit, however they're split into
   var records = Records.new(1, record_size), kept = ""
   reservation = records.open("")
   for part in text.bytes.chunks(write_size) { records.write(reservation, part) }
-  record = records.get(records.commit(reservation))
+  record = records.record(records.commit(reservation))
 
   for char in text.chars {
     if kept.size + char.utf8_size() > record_size { break }
