@@ -264,3 +264,100 @@ test "an emergency's records outlast errors, and are all as severe as each other
   context = log.panic_on(0, "halt")
   expect log.output(context) == "** missed 2 records, 2 in all **\n#2/D second\n#3 halt\n"
 }
+
+const port = 0
+const recorder = 1
+
+fn port_and_recorder(capacity: Size) -> KernelLog {
+  KernelLog.new(capacity, 32, [Allowances {}, Allowances {}], thresholds: [:warning])
+}
+
+fn KernelLog.counts(self, console: Size) -> (Int, Int, Int) {
+  (Int(@printed(console)), Int(@missed(console)), Int(@skipped(console)))
+}
+
+test "a console skips what's below its threshold, and that gives it nothing to do" {
+  var log = port_and_recorder(8)
+  log.append(task, "a", :debug)
+  log.append(task, "b")
+  expect not log.has_backlog(port) and not log.needs_background(port)
+  expect log.request_turn(port, task) is none and log.skipped(port) == 2
+
+  log.append(task, "c", :warning)
+  log.append(task, "d", :error)
+  expect log.output(background, port) == "#2/W c\n#3/E d\n"
+  expect log.output(background, recorder) == "#0/D a\n#1 b\n#2/W c\n#3/E d\n"
+  expect log.counts(port) == (2, 0, 2) and log.counts(recorder) == (4, 0, 0)
+}
+
+test "chatter doesn't bury a warning, and is only missed by the console that wanted it" {
+  var log = port_and_recorder(2)
+  log.append(task, "oil", :warning)
+  for _ in 0..5 { log.append(task, "tick", :debug) }
+  expect log.output(background, port) == "#0/W oil\n" and log.counts(port) == (1, 0, 5)
+  expect log.output(background, recorder)
+    == "** missed 4 records, 4 in all **\n#0/W oil\n#5/D tick\n"
+}
+
+test "a printed error gives way to chatter, and a needed one only when nothing else can" {
+  var log = port_and_recorder(2)
+  log.append(task, "a", :error)
+  for console in [port, recorder] { expect log.output(background, console) == "#0/E a\n" }
+
+  log.append(task, "b", :debug)
+  log.append(task, "c", :debug)
+  expect log.output(background, recorder) == "#1/D b\n#2/D c\n"
+
+  log.append(task, "d", :error)
+  log.append(task, "e", :error)
+  log.append(task, "f", :debug)
+  both = "** missed 1 record, 1 in all **\n#4/E e\n"
+  expect log.output(background, port) == both and log.counts(port) == (2, 1, 3)
+  expect log.output(background, recorder) == both + "#5/D f\n"
+}
+
+test "a refused or abandoned record is missed if it was wanted, and otherwise skipped" {
+  var log = port_and_recorder(1)
+  reservation = log.reserve(task, :debug)
+  expect log.skipped(port) == 0
+  expect log.append(task, "w", :warning) fails :full
+  expect log.append(task, "i", :info) fails :full
+  expect log.skipped(port) == 1
+
+  log.abandon(reservation)
+  expect log.output(background, port) == "** missed 1 record, 1 in all **\n"
+  expect log.skipped(port) == 2
+  expect log.output(background, recorder) == "** missed 3 records, 3 in all **\n"
+}
+
+test "no threshold keeps an emergency's or a panic's message off a console" {
+  var log = port_and_recorder(2)
+  log.append(Context { cpu: 0, urgency: :emergency }, "skid", :debug)
+  log.append(task, "a", :error)
+  log.append(task, "b", :error)
+  context = log.panic_on(0, "halt")
+  for console in [port, recorder] {
+    expect log.output(context, console) == "** missed 2 records, 2 in all **\n#0/D skid\n#3 halt\n"
+    expect log.skipped(console) == 0
+  }
+}
+
+test "what a panic abandons is missed or skipped, and what it shuts out isn't counted" {
+  var log = port_and_recorder(8)
+  _ = log.reserve(task, :debug)
+  _ = log.reserve(task, :warning)
+  context = log.start_panic(0) else panic("this is the first panic")
+  log.append(context, "halt", :debug)
+  expect log.append(task, "late", :debug) fails :panicking
+  expect log.output(context, port) == "** missed 1 record, 1 in all **\n#0/D halt\n"
+  expect log.skipped(port) == 1
+  expect log.output(context, recorder) == "** missed 2 records, 2 in all **\n#0/D halt\n"
+}
+
+test "a console wants what's at least as severe as its threshold, and all that's urgent" {
+  log = KernelLog.new(1, 0, List.filled(4, Allowances {}), [:debug, :info, :warning, :error])
+  context = Context { cpu: 0, urgency: each(Urgency.all) }
+  takers = Severity.all.map(severity => [0, 1, 2, 3].count(n => log.wants(n, context, severity)))
+  expect takers == if context.urgency is :emergency | :panic { [4, 4, 4, 4] } else { [1, 2, 3, 4] }
+  expect log.wants(1, task) and not log.wants(2, task)
+}

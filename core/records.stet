@@ -8,7 +8,7 @@
 // always the oldest of some rank, and is found without a search.
 import ./buffer { Buffer }
 import ./queue { Queue }
-import ./severity { Grade, Rank, rank_count }
+import ./severity { Grade, Rank, Severity, rank_count, severity_count }
 import ./ticket { take_ticket }
 
 // The right to write one record. The ticket tells it from later uses of the same slot.
@@ -77,8 +77,8 @@ pub type Records {
   pub readonly next: Size = 0,
   pub readonly places: ProofOnly<List<Place>> = proof_only([]),
 
-  // Counts the records that never got a number, because they were refused or abandoned.
-  pub readonly lost: Size = 0,
+  // For each threshold, how many of the records that meet it were committed, abandoned or refused.
+  tallies: [Size; severity_count] = [0; severity_count],
 }
   claim @vacant.size == @slots.size, @places.size == @next
   claim every queue in @queues { queue.capacity() == @slots.size and queue.next <= @next }
@@ -91,7 +91,15 @@ pub type Records {
   }
 
   // Even a refused attempt takes a ticket, so no other count can overflow before the tickets do.
-  claim @next + @lost + @open_count() == @next_ticket
+  claim @attempts(:debug) == @next_ticket, @next <= @settled(:debug)
+  claim every threshold: Severity { @settled(threshold) <= @settled(:debug) }
+  claim every pub method {
+    every threshold: Severity { old @settled(threshold) <= @settled(threshold) }
+  }
+
+  claim every pub method except [reserve] {
+    every threshold: Severity { @attempts(threshold) == old @attempts(threshold) }
+  }
 
   // Every slot is open, on the stack or in a queue, and only one of those.
   claim @open_count() + @vacant_count + @stored_count() == @slots.size
@@ -128,7 +136,7 @@ pub type Records {
 
   // A committed record never changes, for as long as it can be read.
   claim every pub method except [evict] {
-    old @next <= @next and old @lost <= @lost and every sequence in 0..old @next {
+    old @next <= @next and every sequence in 0..old @next {
       identical(@stored(sequence), (old self).stored(sequence))
     }
   }
@@ -147,7 +155,17 @@ pub spec fn Records.is_full(self) -> Bool { @open_count() + @stored_count() == @
 
 pub spec fn Records.open_count(self) -> Int { @slots.count(slot => slot.status is :open(_)) }
 
+// How many of the records that are being written meet the threshold.
+pub spec fn Records.open_count_for(self, threshold: Severity) -> Int {
+  @slots.count(slot => slot.status is :open(_) and slot.record.grade.meets(threshold))
+}
+
 spec fn Records.stored_count(self) -> Int { @queues.sum(queue => queue.next - queue.first) }
+
+// Whether the record is stored, and meets the threshold.
+pub spec fn Records.has_wanted(self, threshold: Severity, sequence: Int) -> Bool {
+  @is_stored(sequence) and @places[sequence].rank >= Int(threshold)
+}
 
 pub spec fn Records.is_stored(self, sequence: Int) -> Bool {
   @places.get(sequence) is some(place) and place.index >= @queues[place.rank].first
@@ -178,12 +196,29 @@ pub spec fn Records.has_closed(self, reservation: Reservation) -> Bool {
   reservation.ticket < @next_ticket and not @is_open(reservation)
 }
 
-// Each call of reserve adds one to this, and nothing else changes it.
-pub spec fn Records.attempts(self) -> Int { @next + @lost + @open_count() }
+// Each call of reserve whose grade meets the threshold adds one to this.
+pub spec fn Records.attempts(self, threshold: Severity) -> Int {
+  @settled(threshold) + @open_count_for(threshold)
+}
+
+// Returns how many records that meet the threshold were committed, abandoned or refused.
+pub fn Records.settled(self, threshold: Severity) -> Size { @tallies[Int(threshold)] }
+
+fn tally(edit tallies: [Size; severity_count], grade: Grade) {
+  proved require every count in tallies { count < Size.largest() }
+  claim every threshold: Severity {
+    tallies[Int(threshold)] == old tallies[Int(threshold)] + Int(grade.meets(threshold))
+  }
+
+  for threshold in Severity.all {
+    if grade.meets(threshold) { tallies[Int(threshold)] += 1 }
+  }
+}
 
 pub fn Records.new(capacity: Size, record_size: Size) -> Records {
   require capacity >= 1
-  claim result.attempts() == 0, result.record_size == record_size
+  claim result.record_size == record_size
+  claim every threshold: Severity { result.attempts(threshold) == 0 }
 
   empty = Slot { status: :vacant, record: Record { text: Buffer.new(record_size) } }
   Records {
@@ -206,7 +241,7 @@ pub fn Records.evict(edit self, rank: Rank) {
   proved require not @queues[rank].is_empty()
   spec victim = Place { rank, index: old @queues[rank].first }
 
-  claim @attempts() == old @attempts(), @next == old @next, @lost == old @lost, not @is_full()
+  claim @next == old @next, @tallies == old @tallies, not @is_full()
   claim every sequence, place in @places {
     identical(@stored(sequence), if place == victim { none } else { (old self).stored(sequence) })
   }
@@ -217,15 +252,18 @@ pub fn Records.evict(edit self, rank: Rank) {
   @vacant_count += 1
 }
 
-// Opens an empty record. If no slot is vacant, it counts a lost record and returns none.
+// Opens an empty record. If no slot is vacant, it counts a refused one and returns none.
 pub fn Records.reserve(edit self, grade: Grade = Grade {}) -> Reservation? {
-  claim @attempts() == old @attempts() + 1, @next == old @next
-  claim (result is none) == old @is_full()
+  claim @next == old @next, (result is none) == old @is_full()
+  claim every threshold: Severity {
+    @attempts(threshold) == old @attempts(threshold) + Int(grade.meets(threshold))
+  }
+
   claim if result is some(opened) { @draft(opened) == Draft { grade, text: [] } }
 
   ticket = take_ticket(edit @next_ticket)
   if @vacant_count == 0 {
-    @lost += 1
+    tally(edit @tallies, grade)
     return none
   }
 
@@ -243,7 +281,7 @@ pub fn Records.is_open(self, reservation: Reservation) -> Bool {
 
 pub fn Records.write(edit self, reservation: Reservation, bytes: [u8]) fails Closed {
   claim fails == not (old self).is_open(reservation)
-  claim @attempts() == old @attempts(), @next == old @next, @lost == old @lost
+  claim @next == old @next, @tallies == old @tallies
   claim if old @draft(reservation) is some(draft) {
     @draft(reservation) == Draft { ..draft, text: draft.text + bytes }
   }
@@ -259,7 +297,7 @@ pub fn Records.write(edit self, reservation: Reservation, bytes: [u8]) fails Clo
 // Makes the record readable, and returns its sequence number.
 pub fn Records.commit(edit self, reservation: Reservation) -> Size fails Closed {
   claim fails == not (old self).is_open(reservation)
-  claim @attempts() == old @attempts(), @lost == old @lost, not @is_open(reservation)
+  claim not @is_open(reservation)
   claim if succeeds {
     result == old @next
       and @next == result + 1
@@ -270,7 +308,9 @@ pub fn Records.commit(edit self, reservation: Reservation) -> Size fails Closed 
 
   if not @is_open(reservation) { fail Closed {} }
   sequence = @next
-  rank = @slots[reservation.slot].record.grade.rank()
+  grade = @slots[reservation.slot].record.grade
+  rank = grade.rank()
+  tally(edit @tallies, grade)
   @places = proof_only(@places + [Place { rank, index: @queues[rank].next }])
   @queues[rank].push(reservation.slot)
   @slots[reservation.slot].status = :committed(sequence)
@@ -278,17 +318,17 @@ pub fn Records.commit(edit self, reservation: Reservation) -> Size fails Closed 
   sequence
 }
 
-// Throws away a half-written record, and counts it as lost.
+// Throws away a half-written record, which never gets a number.
 pub fn Records.abandon(edit self, reservation: Reservation) fails Closed {
   claim fails == not (old self).is_open(reservation)
-  claim @attempts() == old @attempts(), @next == old @next, not @is_open(reservation)
+  claim @next == old @next, not @is_open(reservation)
 
   if not @is_open(reservation) { fail Closed {} }
   @vacate(reservation.slot)
 }
 
 pub fn Records.abandon_all(edit self) {
-  claim @attempts() == old @attempts(), @next == old @next, @open_count() == 0
+  claim @next == old @next, @open_count() == 0
 
   for index in 0..@slots.size {
     if @slots[index].status is :open(_) { @vacate(index) }
@@ -301,7 +341,7 @@ fn Records.vacate(edit self, index: Size) {
   @slots[index].status = :vacant
   @vacant[@vacant_count] = index
   @vacant_count += 1
-  @lost += 1
+  tally(edit @tallies, @slots[index].record.grade)
 }
 
 pub fn Records.sequence_at(self, place: Place) -> Size {

@@ -12,6 +12,8 @@ fn Records.open(edit self, text: Str) -> Reservation {
   reservation
 }
 
+fn Records.lost(self) -> Int { @settled(:debug) - @next }
+
 fn Records.texts(self) -> List<Text> {
   first = @queues[info_rank].first
   List.filled_by(@next - first, i => @record(first + i).bytes().utf8_lossy())
@@ -31,10 +33,10 @@ test "an interrupted writer holds up nobody, and keeps its text" {
 test "a record is refused and counted when every slot is being written" {
   var records = Records.new(1, 16)
   first = records.open("a")
-  expect records.reserve() is none and records.lost == 1
+  expect records.reserve() is none and records.lost() == 1
 
   records.abandon(first)
-  expect records.reserve() is not none and records.lost == 2
+  expect records.reserve() is not none and records.lost() == 2
 }
 
 test "an old reservation can't touch the record that has its slot" {
@@ -103,7 +105,7 @@ test "the storage agrees with a plain list" (capacity: Capacity, steps: List<Ste
       }
     }
 
-    expect records.texts() == stored and records.next == committed and records.lost == lost
+    expect records.texts() == stored and records.next == committed and records.lost() == lost
   }
 }
 

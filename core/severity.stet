@@ -3,8 +3,12 @@ import ./context { Context }
 
 pub type Severity = debug | info | warning | error
 
+// The claims about thresholds compare these numbers, so they'd follow any reordering.
+claim Int(Severity.debug) < Int(Severity.info) < Int(Severity.warning) < Int(Severity.error)
+
 // How severe a record counts as. There's a rank for each severity, and one above them all.
-pub const rank_count = 5
+pub const severity_count = 4
+pub const rank_count = severity_count + 1
 
 pub type Rank = Int where 0 <= it < rank_count
 
@@ -16,17 +20,8 @@ pub fn Grade.of(context: Context, severity: Severity) -> Grade {
 }
 
 pub fn Grade.rank(self) -> Rank {
-  claim result
-    == if @is_urgent {
-      4
-    } else {
-      match @severity {
-        :debug => 0
-        :info => 1
-        :warning => 2
-        :error => 3
-      }
-    }
-
-  if @is_urgent { rank_count - 1 } else { Int(@severity) }
+  if @is_urgent { severity_count } else { Int(@severity) }
 }
+
+// Says whether a console with this threshold wants the record.
+pub fn Grade.meets(self, threshold: Severity) -> Bool { @rank() >= Int(threshold) }
