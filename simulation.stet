@@ -9,6 +9,7 @@ import ./simulator/outcome
 import ./simulator/scenario as scenarios
 
 pub type Urgency = anylog.Urgency
+pub type Severity = anylog.Severity
 pub type Allowance = anylog.Allowance
 pub type Allowances = anylog.Allowances
 pub type Ending = anylog.Ending

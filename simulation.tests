@@ -403,3 +403,64 @@ test "a run's text shows the output, the turns and the delays" {
     Ended at 12.000 ms.
     """
 }
+
+const port = Device { name: "port", byte_time: 1ms, threshold: :warning }
+const recorder = Device { name: "recorder", byte_time: 10us }
+
+test "a logger neither waits nor prints on a console that skips its message" {
+  jobs = [
+    Job { name: "task", actions: [:log_at(:warning, "x".repeat(70))] },
+    Job {
+      name: "timer",
+      kind: :interrupt(1),
+      cpu: 1,
+      start: 1ms,
+      actions: [:log_at(:debug, "tick")],
+    },
+  ]
+
+  outcome = run(Scenario { cpus: 2, store_time: 0s, consoles: [port], jobs })
+  expect outcome.delays[1] == Delay { name: "timer" }
+  expect turns(outcome.consoles[0])
+    == [("task", 64, :left_to_background), ("background", 12, :caught_up)]
+  expect outcome.consoles[0].lines == [Line { time: 76ms, text: "#0/W {"x".repeat(70)}" }]
+  expect outcome.text().contains("xxx\nSkipped: 1\n\nTurns on port\n")
+}
+
+test "an emergency reaches the slow port amid chatter that only the recorder prints" {
+  actions = List.filled(200, Action.log_at(:debug, "tick")) + [Action.emergency("skid")].list()
+  jobs = [Job { name: "task", actions }]
+  outcome = run(Scenario { store_time: 0s, consoles: [port, recorder], jobs })
+  expect outcome.consoles[0].lines == [Line { time: 32900us, text: "#200 skid" }]
+  expect outcome.consoles[1].lines.size == 201
+  expect outcome.consoles[1].lines[200] == Line { time: 33ms, text: "#200 skid" }
+  expect outcome.consoles.map(output => (output.missed, output.skipped)) == [(0, 200), (0, 0)]
+  expect outcome.delays[0].total == 33ms and outcome.text().count("Skipped") == 1
+}
+
+test "a logger that's refused a slot only goes to the consoles that wanted its message" {
+  severity = each(Severity.info, :warning)
+  jobs = [
+    Job { name: "stalled", actions: [:log_at(:error, "x".repeat(70)), :log("late")] },
+    Job { name: "busy", kind: :interrupt(0), start: 66500us, actions: [:work(1s)] },
+    Job { name: "refused", cpu: 1, start: 70ms, actions: [:log_at(severity, "no room")] },
+  ]
+
+  // The port has the end of the first line left, and its background task can't run.
+  consoles = [port, recorder].list()
+  outcome = run(Scenario { cpus: 2, capacity: 1, store_time: 1ms, consoles, jobs })
+  visited = outcome.consoles.map(output => output.turns.any(turn => turn.name == "refused"))
+  expect visited == [severity == :warning, true]
+  expect outcome.consoles.map(output => output.missed) == [if severity == :info { 0 } else { 1 }, 1]
+}
+
+test "a skipped message doesn't wake the background task for somebody else's line" {
+  jobs = [
+    Job { name: "a", cpu: 1, actions: [:log_at(:warning, "oil")] },
+    Job { name: "b", cpu: 1, kind: :nmi, start: 10us, actions: [:log("tick"), :work(1ms)] },
+  ]
+
+  // The NMI lands while the task is on the recorder, and has yet to get to the port.
+  outcome = run(Scenario { cpus: 2, store_time: 0s, consoles: [recorder, port], jobs })
+  expect turns(outcome.consoles[1]) == [("a", 9, :caught_up)]
+}

@@ -1,5 +1,5 @@
 // Runs a scenario against the real log, jumping from one event to the next.
-import ../anylog { Context, KernelLog, Reservation, Turn, Urgency }
+import ../anylog { Context, KernelLog, Reservation, Severity, Turn, Urgency }
 import ./cpu { Cpu, background_rank, rank_of }
 import ./outcome { Delay, Line, Output, Run, TurnTaken }
 import ./scenario { Action, Scenario, urgency_of }
@@ -18,7 +18,8 @@ type Phase =
 
 // A job, or a console's background task.
 type Runner {
-  context: Context,  // Its urgency is that of its latest message.
+  context: Context,            // Its urgency is that of its latest message.
+  severity: Severity = :info,  // So is this.
   rank: Int,
   delay: Delay,
   actions: List<Action> = [],
@@ -58,7 +59,11 @@ pub fn run(scenario: Scenario) -> Run {
   machine.charge_ended_stretches()
   Run {
     consoles: List.filled_by(scenario.consoles.size, console => {
-      Output { ..machine.screens[console].output, missed: machine.log.missed(console) }
+      Output {
+        ..machine.screens[console].output,
+        missed: machine.log.missed(console),
+        skipped: machine.log.skipped(console),
+      }
     }),
     delays: machine.runners[..scenario.jobs.size].map(runner => runner.delay),
     elapsed: machine.now,
@@ -81,9 +86,10 @@ fn Machine.new(scenario: Scenario) -> Machine {
   })
 
   allowances = scenario.consoles.map(device => device.allowances)
+  thresholds = scenario.consoles.map(device => device.threshold)
   Machine {
     scenario,
-    log: KernelLog.new(scenario.capacity, scenario.record_size, allowances),
+    log: KernelLog.new(scenario.capacity, scenario.record_size, allowances, thresholds),
     cpus: List.filled(scenario.cpus, Cpu.new()),
     runners: jobs + background_tasks,
     stretches: List.filled(scenario.cpus, List<Stretch>()),
@@ -233,6 +239,8 @@ fn Machine.begin_action(edit self, id: Size) {
       @set_alarm(id, span)
     }
     :log(text) => @begin_record(id, urgency_of(@scenario.jobs[id].kind), text)
+    :log_at(severity, text) =>
+      @begin_record(id, urgency_of(@scenario.jobs[id].kind), text, severity)
     :emergency(text) => @begin_record(id, :emergency, text)
     :panic(text) => {
       @start_panic(id)
@@ -251,10 +259,17 @@ fn Machine.start_panic(edit self, id: Size) {
 }
 
 // Writes half of the text, so that whoever runs meanwhile meets a half-written record.
-fn Machine.begin_record(edit self, id: Size, urgency: Urgency, text: Str) {
+fn Machine.begin_record(
+  edit self,
+  id: Size,
+  urgency: Urgency,
+  text: Str,
+  severity: Severity = :info,
+) {
   @runners[id].context.urgency = urgency
-  reservation = @log.reserve(@runners[id].context) catch :full {
-    return @enter(id, :requesting(0))  // The consoles have a missed record to report.
+  @runners[id].severity = severity
+  reservation = @log.reserve(@runners[id].context, severity) catch :full {
+    return @go_to_console(id, 0)  // Those that wanted it have a missed record to report.
   }
 
   @log.write(reservation, text.bytes[..text.size / 2])
@@ -264,7 +279,15 @@ fn Machine.begin_record(edit self, id: Size, urgency: Urgency, text: Str) {
 fn Machine.finish_record(edit self, id: Size, reservation: Reservation, text: Str) {
   @log.write(reservation, text.bytes[text.size / 2..])
   @log.commit(reservation)
-  @enter(id, :requesting(0))
+  @go_to_console(id, 0)
+}
+
+// Sends a logger to the first console, from this one on, that wants its message.
+fn Machine.go_to_console(edit self, id: Size, first: Size) {
+  (context, severity) = (@runners[id].context, @runners[id].severity)
+  var console = first
+  while console < @screens.size and not @log.wants(console, context, severity) { console += 1 }
+  @enter(id, :requesting(console))
 }
 
 fn Machine.request_turn(edit self, id: Size, console: Size) {
@@ -282,12 +305,12 @@ fn Machine.request_turn(edit self, id: Size, console: Size) {
   @enter(id, :in_turn(Visit { console, turn, deadline }))
 }
 
-// Carries on after a logger has been to every console.
+// Carries on after a logger has been to every console that wants its message.
 fn Machine.end_round(edit self, id: Size) {
   edit state = @panicking else return @enter(id, :acting)
   if state.is_seizing { return @suspend(id) }
   state.is_seizing = true
-  @enter(id, :requesting(0))
+  @go_to_console(id, 0)
 }
 
 fn Machine.begin_chunk(edit self, id: Size, visit: Visit) -> Bool {
@@ -342,7 +365,7 @@ fn Screen.receive(edit self, byte: u8, time: Duration) {
 // A logger goes on to the next console, and a background task goes to the back of its CPU's queue.
 fn Machine.end_visit(edit self, id: Size, console: Size) {
   background = @scenario.jobs.size + console
-  if id == background { @suspend(id) } else { @enter(id, :requesting(console + 1)) }
+  if id == background { @suspend(id) } else { @go_to_console(id, console + 1) }
   if @log.needs_background(console) and @runners[background].woke_at is none {
     @enter(background, :requesting(console))
     @wake(background)

@@ -13,6 +13,7 @@ pub data Output {
   lines: List<Line> = [],
   turns: List<TurnTaken> = [],
   missed: Size = 0,
+  skipped: Size = 0,
 }
 
 // The time that logging cost a job.
@@ -50,7 +51,8 @@ pub data Run {
 pub fn Run.text(self) -> Text {
   var sections = List<Text>()
   for output in @consoles {
-    sections.push("Console {output.name}\n{output.lines_table()}")
+    skipped = if output.skipped > 0 { "Skipped: {output.skipped}\n" } else { "" }
+    sections.push("Console {output.name}\n{output.lines_table()}{skipped}")
     sections.push("Turns on {output.name}\n{output.turns_table()}")
   }
 

@@ -1,11 +1,18 @@
 // What a simulated computer has, and what runs on it.
-import ../anylog { Allowances, Urgency }
+import ../anylog { Allowances, Severity, Urgency }
 
 pub type Span = Duration where it >= 0s
 pub type Count = Size where it >= 1
 
 // When an interrupt sleeps, its handler returns, and it fires again after that time.
-pub type Action = work(Span) | sleep(Span) | log(Text) | emergency(Text) | panic(Text)
+// A message's severity is :info, unless :log_at gives it another.
+pub type Action =
+  | work(Span)
+  | sleep(Span)
+  | log(Text)
+  | log_at(Severity, Text)
+  | emergency(Text)
+  | panic(Text)
 
 // A task keeps its CPU from other tasks until it sleeps or ends. An interrupt preempts tasks and
 // interrupts of a lower level, but is masked while its CPU sends a chunk. An NMI can't be masked.
@@ -31,6 +38,7 @@ pub data Device {
   chunk_size: Count = 4,
   allowances: Allowances = Allowances {},
   background_cpu: Size = 0,
+  threshold: Severity = :debug,
 }
 
 pub data Scenario {
