@@ -1,26 +1,30 @@
 // Several contexts take their steps in a random order, through the public calls alone. Any of them
 // may stall at any step. The rules are checked against what the devices were given.
-import anylog { Allowances, Closed, Context, KernelLog, Reservation, Turn, Urgency }
+import anylog { Allowances, Closed, Context, KernelLog, Reservation, Severity, Turn, Urgency }
 import random
 
 const allowances = Allowances { background: 40, task: 11, interrupt: 3, emergency: 25 }
 const limits = [40, 11, 3, 25, Int.max_value()]  // These are in order of urgency.
 const restart_notice = "\n** cut off by a panic, printing again **\n"
 const console_count = 2
+const marks = ["/D", "", "/W", "/E"]  // These are in order of severity.
 
 type Printer { turn: Turn, console: Size, sent: Int = 0, is_sending: Bool = false }
-type Actor { context: Context, draft: (Reservation, Text)? = none, printer: Printer? = none }
+data Message { urgency: Urgency, severity: Severity, text: Text }
+type Thresholds = [Severity; console_count]
+type Actor { context: Context, draft: (Reservation, Message)? = none, printer: Printer? = none }
 
 type World {
   log: KernelLog,
   actors: List<Actor>,
   devices: List<List<u8>> = List.filled(console_count, List<u8>()),
-  committed: List<Text> = [],
-  attempts: Int = 0,
+  thresholds: Thresholds,
+  committed: List<Message> = [],
+  attempts: List<Message> = [],
   cut_off: Set<Size> = Set(),  // The consoles that were seized in the middle of a chunk.
 }
 
-fn World.new(capacity: Size) -> World {
+fn World.new(capacity: Size, thresholds: Thresholds) -> World {
   var actors = List<Actor>()
   for cpu in 0..3 {
     for urgency in [Urgency.background, :task, :task, :interrupt, :emergency] {
@@ -28,23 +32,29 @@ fn World.new(capacity: Size) -> World {
     }
   }
 
-  World { log: KernelLog.new(capacity, 32, List.filled(console_count, allowances)), actors }
+  log = KernelLog.new(capacity, 32, List.filled(console_count, allowances), thresholds)
+  World { log, actors, thresholds }
 }
 
-fn World.step_writer(edit self, who: Int, gives_up: Bool) {
+fn World.is_wanted(self, console: Size, message: Message) -> Bool {
+  message.urgency is :emergency | :panic or Int(message.severity) >= Int(@thresholds[console])
+}
+
+fn World.step_writer(edit self, who: Int, gives_up: Bool, severity: Severity = :info) {
   edit actor = @actors[who]
-  if actor.draft.take() is some((reservation, text)) {
+  if actor.draft.take() is some((reservation, draft)) {
     if gives_up { return @log.abandon(reservation) }
     @log.write(reservation, " whole")
     expect @log.commit(reservation) == @committed.size
-    @committed.push("{text} whole")
+    @committed.push(Message { ..draft, text: "{draft.text} whole" })
     return
   }
 
-  @attempts += 1
-  reservation = @log.reserve(actor.context) catch :full { return }
-  @log.write(reservation, "m{@attempts}")
-  actor.draft = (reservation, "m{@attempts}")
+  message = Message { urgency: actor.context.urgency, severity, text: "m{@attempts.size}" }
+  @attempts.push(message)
+  reservation = @log.reserve(actor.context, severity) catch :full { return }
+  @log.write(reservation, message.text)
+  actor.draft = (reservation, message)
 }
 
 // Finds the owner by asking a copy of the log who would be allowed to send.
@@ -110,7 +120,7 @@ fn World.shuffle(edit self, seed: u64, steps: Int) {
   for step in 0..steps {
     who = rng.below(@actors.size)
     if rng.below(writing_odds) == 0 {
-      @step_writer(who, rng.below(8) == 0)
+      @step_writer(who, rng.below(8) == 0, Severity.all[rng.below(4)])
     } else if @actors[who].printer is none {
       @request(who, rng.below(console_count))
     } else {
@@ -123,9 +133,10 @@ fn World.shuffle(edit self, seed: u64, steps: Int) {
   }
 }
 
-// Every line is a whole record or a report, and together they account for every attempt to log.
+// Every line is a whole record that the console wants, or a report. Together they account for every
+// attempt to log one, and the other attempts were skipped.
 fn World.expect_exact_output(self, console: Size, output: Str) {
-  var next = 0, printed = 0, missed = 0
+  var next = 0, printed = 0, missed = 0, passed = 0
   expect output.is_empty() or output.ends_with("\n")
   for line in output.lines() {
     words = line.words().list()
@@ -134,22 +145,32 @@ fn World.expect_exact_output(self, console: Size, output: Str) {
       missed += count
       expect count > 0 and words[4] == "{missed}"
     } else {
-      sequence = words[0][1..].to_int() else panic("a record has a number")
-      expect sequence >= next and line == "#{sequence} {@committed[sequence]}"
-      expect missed >= sequence - printed  // A gap is reported before the record after it.
+      sequence = words[0][1..].cut('/').0.to_int() else panic("a record has a number")
+      message = @committed[sequence]
+      expect sequence >= next and line == "#{sequence}{marks[Int(message.severity)]} {message.text}"
+      expect @is_wanted(console, message)
+
+      // A gap is reported before the record after it.
+      passed += @committed[next..sequence].count(other => @is_wanted(console, other))
+      expect missed >= passed
       next = sequence + 1
       printed += 1
     }
   }
 
-  expect printed + missed == @attempts and missed == @log.missed(console)
-  expect printed == @log.printed(console)
+  wanted = @attempts.count(message => @is_wanted(console, message))
+  expect printed + missed == wanted and missed == @log.missed(console)
+  expect printed == @log.printed(console) and @log.skipped(console) == @attempts.size - wanted
 }
 
 type Capacity = Int where 1 <= it <= 24
 
-test "the rules hold however the contexts are interleaved" (seed: u64, capacity: Capacity) {
-  var world = World.new(capacity)
+test "the rules hold however the contexts are interleaved" (
+  seed: u64,
+  capacity: Capacity,
+  thresholds: Thresholds,
+) {
+  var world = World.new(capacity, thresholds)
   world.shuffle(seed, 600)
 
   for who in 0..world.actors.size {
@@ -168,8 +189,13 @@ test "the rules hold however the contexts are interleaved" (seed: u64, capacity:
   }
 }
 
-test "print sends what a turn taken step by step would" (seed: u64, capacity: Capacity, steps: u8) {
-  var world = World.new(capacity)
+test "print sends what a turn taken step by step would" (
+  seed: u64,
+  capacity: Capacity,
+  thresholds: Thresholds,
+  steps: u8,
+) {
+  var world = World.new(capacity, thresholds)
   world.shuffle(seed, steps)
 
   for actor in world.actors {
@@ -201,14 +227,17 @@ fn without_repeats(output: Str) -> Text {
   panic("the line that was cut off wasn't printed again")
 }
 
-test "a panic at any moment reaches every console" (seed: u64, capacity: Capacity, steps: u8) {
-  var world = World.new(capacity)
+test "a panic at any moment reaches every console" (
+  seed: u64,
+  capacity: Capacity,
+  thresholds: Thresholds,
+  steps: u8,
+) {
+  var world = World.new(capacity, thresholds)
   world.shuffle(seed, steps)
 
-  context = world.log.start_panic(0) else panic("this is the first panic")
-  world.log.append(context, "halt")
-  world.attempts += 1
-  world.committed.push("halt")
+  panicker = world.start_panic(0)
+  context = world.actors[panicker].context
 
   for console in 0..console_count {
     turn = world.log.seize(console, context) else panic("the panic has a line to print")
@@ -227,8 +256,9 @@ test "a panic at any moment reaches every console" (seed: u64, capacity: Capacit
 fn World.start_panic(edit self, cpu: Size) -> Int {
   context = @log.start_panic(cpu) else panic("this is the first panic")
   @log.append(context, "halt")
-  @attempts += 1
-  @committed.push("halt")
+  message = Message { urgency: :panic, severity: :info, text: "halt" }
+  @attempts.push(message)
+  @committed.push(message)
   @actors.push(Actor { context })
   @actors.size - 1
 }
@@ -268,9 +298,10 @@ fn World.seize(edit self, who: Int, console: Size) {
 test "a panic gets through while the others go on trying" (
   seed: u64,
   capacity: Capacity,
+  thresholds: Thresholds,
   steps: u8,
 ) {
-  var world = World.new(capacity), rng = random.new(~seed)
+  var world = World.new(capacity, thresholds), rng = random.new(~seed)
   world.shuffle(seed, steps)
 
   panicker = world.start_panic(rng.below(3))

@@ -1,6 +1,6 @@
 // Runs random computers, and checks the rules against what their consoles showed.
 import random { Rng }
-import simulation { Action, Allowances, Device, Job, Kind, Output, Scenario }
+import simulation { Action, Allowances, Device, Job, Kind, Output, Scenario, Severity }
 
 const restart_notice = "** cut off by a panic, printing again **"
 
@@ -12,6 +12,7 @@ fn random_job(edit rng: Rng, name: Str, cpus: Int) -> Job {
       0 => :work(rng.below(100) * 1us)
       1 => :sleep(rng.below(400) * 1us)
       2 => :emergency(text)
+      3 | 4 => :log_at(Severity.all[rng.below(4)], text)
       else => :log(text)
     })
   }
@@ -26,6 +27,7 @@ fn random_device(edit rng: Rng, cpus: Int) -> Device {
     byte_time: rng.below(6) * 1us,
     chunk_size: 1 + rng.below(8),
     background_cpu: rng.below(cpus),
+    threshold: if rng.below(2) == 0 { :debug } else { Severity.all[rng.below(4)] },
     allowances: Allowances {
       background: 1 + rng.below(60),
       task: 1 + rng.below(30),
@@ -55,9 +57,21 @@ fn messages(job: Job) -> List<Text> {
   })
 }
 
-// Expects only whole messages, in order and once each. Returns how many were printed or reported.
-fn accounted_for(output: Output, jobs: [Job]) -> Int {
-  var unseen = Set.of(jobs.flat_map(messages)), next = 0, printed = 0, missed = 0
+fn wanted_messages(job: Job, device: Device) -> List<Text> {
+  actions = job.actions.filter(action => match action {
+    :log(_) => device.threshold is :debug | :info
+    :log_at(severity, _) => Int(severity) >= Int(device.threshold)
+    else => true
+  })
+
+  messages(Job { ..job, actions })
+}
+
+// Expects only whole messages that the device wants, in order and once each. Returns how many were
+// printed, reported or skipped.
+fn accounted_for(output: Output, device: Device, jobs: [Job]) -> Int {
+  var unseen = Set.of(jobs.flat_map(job => wanted_messages(job, device)))
+  var next = 0, printed = 0, missed = 0
   var lines = output.lines.map(line => line.text)
   if lines.find(restart_notice) is some(at) {
     // A report goes out together with the record after it, so both may be repeated.
@@ -72,7 +86,7 @@ fn accounted_for(output: Output, jobs: [Job]) -> Int {
       continue
     }
 
-    sequence = words[0][1..].to_int() else panic("a record has a number")
+    sequence = words[0][1..].cut('/').0.to_int() else panic("a record has a number")
     expect sequence >= next and unseen.has(words[1]) and words.size == 2
     _ = unseen.swap_remove(words[1])
     next = sequence + 1
@@ -80,7 +94,7 @@ fn accounted_for(output: Output, jobs: [Job]) -> Int {
   }
 
   expect missed == output.missed
-  printed + missed
+  printed + missed + output.skipped
 }
 
 fn expect_bounded_turns(output: Output, allowances: Allowances) {
@@ -95,13 +109,17 @@ fn expect_bounded_turns(output: Output, allowances: Allowances) {
   }
 }
 
-test "every message is printed or reported, and each job's own delay is bounded" (seed: u64) {
+test "every message is printed, reported or skipped, and each job's own delay is bounded" (
+  seed: u64,
+) {
   var rng = random.new(seed)
   scenario = random_scenario(edit rng)
   outcome = simulation.run(scenario)
   for console, output in outcome.consoles {
-    expect accounted_for(output, scenario.jobs) == scenario.jobs.flat_map(messages).size
-    expect_bounded_turns(output, scenario.consoles[console].allowances)
+    (device, total) = (scenario.consoles[console], scenario.jobs.flat_map(messages).size)
+    expect accounted_for(output, device, scenario.jobs) == total
+    expect output.skipped == total - scenario.jobs.sum(job => wanted_messages(job, device).size)
+    expect_bounded_turns(output, device.allowances)
   }
 
   for id, delay in outcome.delays {
@@ -109,7 +127,7 @@ test "every message is printed or reported, and each job's own delay is bounded"
     var printing = 0s
     for console, output in outcome.consoles {
       turns = output.turns.filter(turn => turn.name == delay.name)
-      expect turns.size <= count
+      expect turns.size <= wanted_messages(scenario.jobs[id], scenario.consoles[console]).size
       for turn in turns {
         printing += scenario.consoles[console].byte_time * turn.bytes
       }
@@ -130,6 +148,7 @@ test "every wait ends by itself, however patient the waiter is" (seed: u64) {
   consoles = List.filled_by(2 + rng.below(3), _ => Device {
     ..random_device(edit rng, cpus),
     byte_time: 5us,
+    threshold: :debug,
   })
 
   jobs = List.filled_by(40, n => Job {
@@ -142,7 +161,9 @@ test "every wait ends by itself, however patient the waiter is" (seed: u64) {
 
   outcome = simulation.run(Scenario { cpus, consoles, jobs, patience: 1h, urgent_patience: 1h })
   expect outcome.elapsed < 1s
-  for output in outcome.consoles { expect accounted_for(output, jobs) == jobs.size }
+  for console, output in outcome.consoles {
+    expect accounted_for(output, consoles[console], jobs) == jobs.size
+  }
 }
 
 // Nobody waits for their own CPU or for a more urgent context. So with all the ordinary printing on
@@ -152,7 +173,10 @@ test "patience makes no difference to an emergency or a panic" (seed: u64) {
   var scenario = random_scenario(edit rng)
   for edit device in scenario.consoles { device.background_cpu = 0 }
   for edit job in scenario.jobs {
-    if job.cpu != 0 { job.actions.retain(action => action is not :log(_)) }
+    if job.cpu != 0 {
+      job.actions.retain(action => action is not :log(_) | :log_at(_, _))
+    }
+
     if rng.below(8) == 0 { job.actions.push(:panic("halt")) }
   }
 
@@ -168,10 +192,33 @@ test "a panic's message is the last line on every console" (seed: u64) {
   scenario.jobs.push(Job { name: "fault", kind: :nmi, cpu, start, actions: [:panic("halt")] })
   outcome = simulation.run(scenario)
 
-  totals = outcome.consoles.map(output => accounted_for(output, scenario.jobs))
+  totals = List.filled_by(scenario.consoles.size, console => {
+    accounted_for(outcome.consoles[console], scenario.consoles[console], scenario.jobs)
+  })
+
   for console, output in outcome.consoles {
     expect output.lines.last() is some(line) and line.text.ends_with(" halt")
     expect totals[console] == totals[0]
     expect_bounded_turns(output, scenario.consoles[console].allowances)
   }
+}
+
+test "a console that wants none of the messages changes nothing for anybody" (seed: u64) {
+  var rng = random.new(seed)
+  var scenario = random_scenario(edit rng)
+  for edit job in scenario.jobs {
+    job.actions.retain(action => action is not :emergency(_) | :log_at(:error, _))
+  }
+
+  plain = simulation.run(scenario)
+  at = rng.below(scenario.consoles.size + 1)
+  scenario.consoles.insert(at, Device {
+    ..random_device(edit rng, scenario.cpus),
+    threshold: :error,
+  })
+
+  var outcome = simulation.run(scenario)
+  skipped = scenario.jobs.flat_map(messages).size
+  expect outcome.consoles.remove(at) == Output { name: "console", skipped }
+  expect outcome == plain
 }
