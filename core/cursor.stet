@@ -46,6 +46,25 @@ pub spec fn Cursor.needs(self, records: Records, sequence: Int) -> Bool {
   sequence >= @position and records.has_wanted(@threshold, sequence)
 }
 
+// How many records of one rank the console needs.
+spec fn Cursor.needed_of(self, records: Records, rank: Rank) -> Int {
+  queue = records.queues[rank]
+  if rank < Int(@threshold) { 0 } else { queue.next - max(@indexes[rank], queue.first) }
+}
+
+// How many it needs of the lowest `ranks` ranks.
+spec fn Cursor.needed_below(self, records: Records, ranks: Int) -> Int {
+  (if ranks > 0 { @needed_of(records, 0) } else { 0 })
+    + (if ranks > 1 { @needed_of(records, 1) } else { 0 })
+    + (if ranks > 2 { @needed_of(records, 2) } else { 0 })
+    + (if ranks > 3 { @needed_of(records, 3) } else { 0 })
+    + (if ranks > 4 { @needed_of(records, 4) } else { 0 })
+}
+
+pub spec fn Cursor.needed_count(self, records: Records) -> Int {
+  @needed_below(records, rank_count)
+}
+
 // The first stored record from this number on that meets the threshold, or else the number after
 // the newest.
 pub spec fn first_from(records: Records, threshold: Severity, sequence: Int) -> Int {
@@ -131,37 +150,26 @@ pub fn Cursor.needs_place(self, place: Place) -> Bool {
   place.rank >= Int(@threshold) and place.index >= @indexes[place.rank]
 }
 
-// Returns the index of the oldest record of a rank that the console needs, or the queue's end.
-fn Cursor.next_index(self, records: Records, rank: Rank) -> Size {
-  max(@indexes[rank], records.queues[rank].first)
-}
+// How many records a console needs, and the oldest of them. If there are none, the sequence number
+// is the one after the newest, and the place means nothing.
+data Needed { count: Int, sequence: Size, place: Place }
 
-fn Cursor.needed_count(self, records: Records) -> Int {
-  var count = 0
-  for rank in Int(@threshold)..rank_count {
-    count += records.queues[rank].next - @next_index(records, rank)
-  }
-
-  count
-}
-
-// Returns the place of the oldest record that the console needs.
-fn Cursor.next_place(self, records: Records) -> Place? {
+fn Cursor.find_needed(self, records: Records) -> Needed {
   proved require @follows(records)
-  claim result == records.places.get(@next_sequence(records))
+  claim result.count == @needed_count(records), result.sequence == @next_sequence(records)
+  claim result.sequence == records.next or result.place == records.places[result.sequence]
 
-  var oldest: Place? = none, oldest_sequence = records.next
-  for rank in Int(@threshold)..rank_count {
-    place = Place { rank, index: @next_index(records, rank) }
-    if place.index == records.queues[rank].next { continue }
+  var needed = Needed { count: 0, sequence: records.next, place: Place { rank: 0, index: 0 } }
+  for rank, queue in records.queues {
+    if queue.is_empty() { continue }
+    place = Place { rank, index: max(@indexes[rank], queue.first) }
+    if rank < Int(@threshold) or place.index == queue.next { continue }
+    needed.count += queue.next - place.index
     sequence = records.sequence_at(place)
-    if sequence < oldest_sequence {
-      oldest = place
-      oldest_sequence = sequence
-    }
+    if sequence < needed.sequence { needed = Needed { ..needed, sequence, place } }
   }
 
-  oldest
+  needed
 }
 
 // Returns the part of the current line that hasn't gone out.
@@ -196,14 +204,14 @@ pub fn Cursor.refill(edit self, records: Records) {
   @sent = restart_notice.size
   @line.truncate(restart_notice.size)
 
-  missed = records.settled(@threshold) - @printed - @missed - @needed_count(records)
+  needed = @find_needed(records)
+  missed = records.settled(@threshold) - @printed - @missed - needed.count
   @missed += missed
   if missed > 0 { line.add_report(edit @line, missed, @missed) }
 
-  place = @next_place(records) else return
-  sequence = records.sequence_at(place)
-  line.add_record(edit @line, sequence, records.get(place))
-  @position = sequence + 1
-  @indexes[place.rank] = place.index + 1
+  if needed.count == 0 { return }
+  line.add_record(edit @line, needed.sequence, records.get(needed.place))
+  @position = needed.sequence + 1
+  @indexes[needed.place.rank] = needed.place.index + 1
   @printed += 1
 }
