@@ -160,7 +160,7 @@ pub spec fn Records.open_count_for(self, threshold: Severity) -> Int {
   @slots.count(slot => slot.status is :open(_) and slot.record.grade.meets(threshold))
 }
 
-spec fn Records.stored_count(self) -> Int { @queues.sum(queue => queue.next - queue.first) }
+pub spec fn Records.stored_count(self) -> Int { @queues.sum(queue => queue.next - queue.first) }
 
 // Whether the record is stored, and meets the threshold.
 pub spec fn Records.has_wanted(self, threshold: Severity, sequence: Int) -> Bool {
@@ -203,6 +203,13 @@ pub spec fn Records.attempts(self, threshold: Severity) -> Int {
 
 // Returns how many records that meet the threshold were committed, abandoned or refused.
 pub fn Records.settled(self, threshold: Severity) -> Size { @tallies[Int(threshold)] }
+
+// Exactly one more record has been committed, abandoned or refused, and it had this grade.
+pub spec fn Records.tallied(self, before: Records, grade: Grade) -> Bool {
+  every threshold: Severity {
+    @settled(threshold) == before.settled(threshold) + Int(grade.meets(threshold))
+  }
+}
 
 fn tally(edit tallies: [Size; severity_count], grade: Grade) {
   proved require every count in tallies { count < Size.largest() }
@@ -259,7 +266,11 @@ pub fn Records.reserve(edit self, grade: Grade = Grade {}) -> Reservation? {
     @attempts(threshold) == old @attempts(threshold) + Int(grade.meets(threshold))
   }
 
-  claim if result is some(opened) { @draft(opened) == Draft { grade, text: [] } }
+  claim if result is some(opened) {
+    @draft(opened) == Draft { grade, text: [] } and @tallies == old @tallies
+  } else {
+    @tallied(old self, grade)
+  }
 
   ticket = take_ticket(edit @next_ticket)
   if @vacant_count == 0 {
@@ -298,6 +309,7 @@ pub fn Records.write(edit self, reservation: Reservation, bytes: [u8]) fails Clo
 pub fn Records.commit(edit self, reservation: Reservation) -> Size fails Closed {
   claim fails == not (old self).is_open(reservation)
   claim not @is_open(reservation)
+  claim if old @draft(reservation) is some(draft) { @tallied(old self, draft.grade) }
   claim if succeeds {
     result == old @next
       and @next == result + 1

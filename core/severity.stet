@@ -19,6 +19,11 @@ pub fn Grade.of(context: Context, severity: Severity) -> Grade {
   Grade { severity, is_urgent: context.urgency is :emergency | :panic }
 }
 
+// An urgent record is above every other, whatever it was given, and level with other urgent ones.
+pub spec fn Grade.is_below(self, other: Grade) -> Bool {
+  not @is_urgent and (other.is_urgent or Int(@severity) < Int(other.severity))
+}
+
 pub fn Grade.rank(self) -> Rank {
   if @is_urgent { severity_count } else { Int(@severity) }
 }
