@@ -52,17 +52,12 @@ spec fn Cursor.needed_of(self, records: Records, rank: Rank) -> Int {
   if rank < Int(@threshold) { 0 } else { queue.next - max(@indexes[rank], queue.first) }
 }
 
-// How many it needs of the lowest `ranks` ranks.
-spec fn Cursor.needed_below(self, records: Records, ranks: Int) -> Int {
-  (if ranks > 0 { @needed_of(records, 0) } else { 0 })
-    + (if ranks > 1 { @needed_of(records, 1) } else { 0 })
-    + (if ranks > 2 { @needed_of(records, 2) } else { 0 })
-    + (if ranks > 3 { @needed_of(records, 3) } else { 0 })
-    + (if ranks > 4 { @needed_of(records, 4) } else { 0 })
-}
-
 pub spec fn Cursor.needed_count(self, records: Records) -> Int {
-  @needed_below(records, rank_count)
+  @needed_of(records, 0)
+    + @needed_of(records, 1)
+    + @needed_of(records, 2)
+    + @needed_of(records, 3)
+    + @needed_of(records, 4)
 }
 
 // The first stored record from this number on that meets the threshold, or else the number after

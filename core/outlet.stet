@@ -6,7 +6,7 @@
 import ./context { Allowances, Context }
 import ./cursor { Cursor }
 import ./duty { Duty }
-import ./records { Place, Records }
+import ./records { Records }
 import ./severity { Rank, rank_count }
 
 pub data Outlet { allowances: Allowances, cursor: Cursor, duty: Duty = Duty.new() }
@@ -34,10 +34,7 @@ pub fn rank_to_evict(outlets: [Outlet], records: Records) -> Rank? {
   proved require every outlet in outlets { outlet.cursor.follows(records) }
   claim if result is some(rank) {
     not records.queues[rank].is_empty()
-      and may_overwrite(outlets, records, records.sequence_at(Place {
-        rank,
-        index: records.queues[rank].first,
-      }))
+      and may_overwrite(outlets, records, records.sequence_at(records.oldest(rank)))
   } else {
     records.stored_count() == 0
   }
@@ -45,7 +42,7 @@ pub fn rank_to_evict(outlets: [Outlet], records: Records) -> Rank? {
   var lowest: Rank? = none
   for rank in 0..rank_count {
     if records.queues[rank].is_empty() { continue }
-    oldest = Place { rank, index: records.queues[rank].first }
+    oldest = records.oldest(rank)
     if not outlets.any(outlet => outlet.cursor.needs_place(oldest)) { return rank }
     if lowest is none { lowest = rank }
   }

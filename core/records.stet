@@ -243,10 +243,13 @@ pub fn Records.has_vacancy(self) -> Bool {
   @vacant_count > 0
 }
 
+// Returns the place of the oldest stored record of a rank, if it has any.
+pub fn Records.oldest(self, rank: Rank) -> Place { Place { rank, index: @queues[rank].first } }
+
 // Forgets the oldest record of a rank, which leaves its slot vacant.
 pub fn Records.evict(edit self, rank: Rank) {
   proved require not @queues[rank].is_empty()
-  spec victim = Place { rank, index: old @queues[rank].first }
+  spec victim = (old self).oldest(rank)
 
   claim @next == old @next, @tallies == old @tallies, not @is_full()
   claim every sequence, place in @places {

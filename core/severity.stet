@@ -1,5 +1,5 @@
 // How much a message matters.
-import ./context { Context }
+import ./context { Context, Urgency }
 
 pub type Severity = debug | info | warning | error
 
@@ -16,6 +16,9 @@ pub type Rank = Int where 0 <= it < rank_count
 pub data Grade { severity: Severity = :info, is_urgent: Bool = false }
 
 pub fn Grade.of(context: Context, severity: Severity) -> Grade {
+  claim result.severity == severity
+  claim result.is_urgent == (Int(context.urgency) >= Int(Urgency.emergency))
+
   Grade { severity, is_urgent: context.urgency is :emergency | :panic }
 }
 
