@@ -44,6 +44,7 @@ There are none.
 - A context that lands on its own CPU's owner in the middle of a chunk can't wait for it. Unless it's a panic, it leaves its record to be printed later.
 - A Reservation or a Turn only means something to the log that gave it out, and keeping it with that log is the caller's job.
 - In the simulator, a logger asks for a turn only on the consoles that want its message, whether or not it got a slot. It doesn't wake the others' background tasks either.
+- In the simulator, only `:log_at` gives a severity. A `:log`, an `:emergency` and a `:panic` are info, and so have no mark.
 - A run's text has `Skipped: 5` after a console's lines, unless the count is 0.
 - In the simulator, a job that wakes just as another's work is done can still preempt it. That goes for the run without logging too, which delays are measured against.
 - A panicking job's last stretch ends when its panic has printed, and would have ended when it got to the panic. That earlier panic isn't taken to stop anybody else's work.

@@ -7,8 +7,9 @@ A kernel log that takes messages from tasks and nested interrupts, shares out th
 In the demo, a truck's steering task logs one line to a 9600 baud port just before the tire sensors flood it. That costs it 17 ms, where a turn with no limit would cost 233 ms.
 
 ## How it works
-- **Records** go in a fixed number of slots. One is reserved, written and then committed, and only then gets its number, so an interrupted writer holds up nobody. A full log overwrites its oldest record.
-- **Each console** has its own position, and prints `** missed 2 records, 3 in all **` if it falls behind.
+- **Records** go in a fixed number of slots. One is reserved, written and then committed, and only then gets its number, so an interrupted writer holds up nobody. A full log overwrites a record that no console needs, or else the oldest of the least severe.
+- **A message has a severity:** `:debug`, `:info`, `:warning` or `:error`. One from an emergency or a panic counts as more severe than any of those.
+- **Each console** has its own position, and skips the records below its threshold. It prints `** missed 2 records, 3 in all **` if it loses any that it wanted.
 - **Whoever logs takes a turn** at printing, of at most their allowance in bytes. Then the console passes to a logger that's waiting, or is left to a background task. The next owner carries on from the same byte.
 - **A more urgent context takes over** at a safe point, which is any moment between two chunks. From least to most urgent, they are `:background`, `:task`, `:interrupt`, `:emergency` and `:panic`. All interrupts and NMIs are equally urgent, so one that can't wait should raise an emergency.
 - **A panic** shuts out everyone else and has no allowance. As a last resort it can seize a console in the middle of a chunk, and then prints that line again.
@@ -60,6 +61,47 @@ Put a limit on how long you try again after `:wait`, and then `leave`. An owner 
 
 To panic, get a context from `start_panic(cpu)`, log with it, and request a turn on each console. If one still `has_backlog` after that, stop the other CPUs and get its turn from `seize`. Print like this after each message, since a panic's own lines can be overwritten when the log fills up.
 
+## A slow console beside a fast one
+Here the flight recorder takes everything, and the 9600 baud port only what's at least a warning. The chatter costs the port nothing, and can't push the warning out of the log.
+
+```stet
+import truck/anylog { Allowances, Context, KernelLog }
+
+fn main() {
+  // The recorder is console 0, and the port is console 1. There's only room for three records.
+  var log = KernelLog.new(3, 120, [Allowances {}, Allowances {}], thresholds: [:debug, :warning])
+  task = Context { cpu: 0, urgency: :task }
+
+  log.append(task, "oil low", :warning)
+  for _ in 0..200 { log.append(task, "wheel speed", :debug) }
+  log.append(Context { cpu: 0, urgency: :emergency }, "skid")
+
+  for console, name in ["recorder", "port"] {
+    var sent = List<u8>()
+    while log.needs_background(console) {
+      log.print(console, Context { cpu: 0, urgency: :background }, bytes => sent.extend(bytes))
+    }
+
+    Console.print("The {name} skipped {log.skipped(console)}, and printed:")
+    Console.print(sent.utf8_lossy().trim_end())
+  }
+}
+```
+```text
+The recorder skipped 0, and printed:
+** missed 199 records, 199 in all **
+#0/W oil low
+#200/D wheel speed
+#201 skid
+The port skipped 200, and printed:
+#0/W oil low
+#201 skid
+```
+
+`reserve` and `append` take a severity, which is `:info` if you give none. A line is marked `/D`, `/W` or `/E` after its number, unless it's info. A console that's past the end of `thresholds` has `:debug`.
+
+A logger should only ask for a turn where `log.wants(console, context, severity)`, or it may be handed somebody else's lines. It should ask there even if the log was full, since that console has a missed record to report.
+
 ## Simulating a computer
 ```stet
 import truck/anylog/simulation { Device, Job, Scenario }
@@ -95,7 +137,7 @@ abs       0.005    1.000    22.000    0.000  23.005  23.005
 
 Ended at 28.005 ms.
 ```
-A job is a `:task`, an `:interrupt(level)` or an `:nmi`, and its actions are `:work`, `:sleep`, `:log`, `:emergency` and `:panic`. The same figures are in `run.consoles` and `run.delays`. simulator/scenario.stet lists the settings.
+A job is a `:task`, an `:interrupt(level)` or an `:nmi`, and its actions are `:work`, `:sleep`, `:log`, `:log_at(severity, text)`, `:emergency` and `:panic`. A device can have a `threshold`, and if it skips any records, a line such as `Skipped: 5` follows its own. The same figures are in `run.consoles` and `run.delays`. simulator/scenario.stet lists the settings.
 
 A scenario's `urgent_patience` limits each wait of an emergency or a panic, and its `patience` limits everybody else's. Both are 100 ms by default. Keep `urgent_patience` longer than a chunk takes, or an emergency may leave before it can take over, and a panic may cut a line off.
 
@@ -105,14 +147,16 @@ A *stretch* is the time from a job's waking to its next sleep, or its end. Its d
 The claims are beside the code, and proved.stet has those about several calls. They hold for any order of steps, as long as no two steps overlap.
 
 **Records**
-- A committed record has the text that `append` or its writes gave it. It's marked as truncated exactly when that didn't fit, and then loses only what's past the end, and any character that the end falls in. Finding that character is left to std, and only tested here.
-- A record never changes once it's committed, and is only overwritten when it's the oldest in a full log. A closed reservation never opens again.
+- A committed record has the text that `append` or its writes gave it, and the severity that it was reserved with. It's marked as truncated exactly when that didn't fit, and then loses only what's past the end, and any character that the end falls in. Finding that character is left to std, and only tested here.
+- A record never changes once it's committed, and a closed reservation never opens again.
+- Only a full log overwrites a record, and only one for each message. That's one that no console needs, or if there's none, the oldest of the least severe. So a record that a console needs is never lost while the log has a committed one that's less severe, or one that no console needs.
 - A message is only refused when every slot is being written, or in somebody else's panic.
 
 **What a console prints**
-- Each chunk is the next bytes of the console's backlog: the rest of its line, a report of exactly what it has missed, and then the line of each committed record in order. So a half-written record is never printed. A line that's begun is finished even if its record is overwritten, and no text can put a newline or any other ASCII control byte but tab in it. Bytes above 0x7f are printed as they are, even Unicode's own controls.
+- Each chunk is the next bytes of the console's backlog: the rest of its line, a report of exactly what it has missed, and then the line of each stored record that it wants, in order and with its mark. So a half-written record is never printed. A line that's begun is finished even if its record is overwritten, and no text can put a newline or any other ASCII control byte but tab in it. Bytes above 0x7f are printed as they are, even Unicode's own controls.
 - Nothing is repeated unless a console is seized with a chunk in flight. Then it prints the notice, and that line from its start, along with any report that was in front of it.
-- Once a console has caught up, its counts of printed and missed records add up to all the records that were asked for, apart from those still being written and those that a panic shut out.
+- A console wants exactly the messages that are at least as severe as its threshold, and all those from an emergency or a panic. Committing, abandoning or appending any other adds one to its count of skipped records, and doesn't give it a backlog.
+- Once a console has caught up, its counts of printed and missed records add up to all the records that it wanted. With the skipped ones, they add up to all that were asked for. Both sums leave out those still being written, and those that a panic shut out.
 
 **Turns**
 - Outside a panic, a turn is never given more bytes than its allowance, whatever other contexts do meanwhile.
@@ -123,16 +167,17 @@ The claims are beside the code, and proved.stet has those about several calls. T
 
 **Panics**
 - Once a panic has begun, no earlier turn begins another chunk, and no other context gets a turn or stores a record.
-- Whatever the others were doing, the first panic can store its message, seize any console and print to an end, and that message is the last thing that the device is given. So can a panic inside it, on the same CPU. This is for a panic that has stopped the other CPUs, and has less than 2^56 bytes to print. One that logs more than the log holds before it prints overwrites its own lines, like anybody else.
+- Whatever the others were doing, the first panic can store its message, seize any console and print to an end, and that message is the last thing that the device is given. So can a panic inside it, on the same CPU. That holds whatever its severity and the console's threshold. This is for a panic that has stopped the other CPUs, and has less than 2^56 bytes to print. One that logs more than the log holds before it prints overwrites its own lines.
 
 **Safety**
 - No step that changes the log allocates or runs forever.
+- The work of `append` has a limit that depends only on the text's size and the number of consoles. That of `begin_chunk`, which finds the next line, has one that depends only on the record size. Neither grows with the log, or with what's skipped. Work here is Stet's count of steps, and not time.
 - A valid call can't stop the program, even in a panic: every index, sum and line buffer is proved. The one exception is running out of tickets, after 2^56 messages or 2^56 turns on one console.
 
-**Checked at run time** is whether a call is valid, as each method's `require` says. A call stops the program if it names a console that doesn't exist, makes up a panic's context, seizes outside a panic, asks for an empty chunk, or begins a chunk or leaves while it's sending. `KernelLog.new` needs at least one slot, and enough memory.
+**Checked at run time** is whether a call is valid, as each method's `require` says. A call stops the program if it names a console that doesn't exist, makes up a panic's context, seizes outside a panic, asks for an empty chunk, or begins a chunk or leaves while it's sending. `KernelLog.new` needs at least one slot, no more thresholds than consoles, and enough memory.
 
 **Not checked** is whether a Reservation or a Turn came from this log. One from another log can act for somebody else, and so commit their half-written record.
 
-**Only tested,** by examples and by random interleavings and scenarios: that `print` hands each chunk to your function, a whole panic that waits for a console, and all of the simulator, including its delays, the limits on its waits and its waking of the background task. The delays are compared with those from a second run that has no logging, except for a stretch that a panic cuts short. What's proved of `print` is proved for the functions that this package passes to it.
+**Only tested,** by examples and by random interleavings and scenarios: that `print` hands each chunk to your function, a whole panic that waits for a console, and all of the simulator, including its delays, which consoles a logger goes to, the limits on its waits and its waking of the background task. The delays are compared with those from a second run that has no logging, except for a stretch that a panic cuts short. What's proved of `print` is proved for the functions that this package passes to it.
 
-On the machine that it was written on, bench/main.stet stores a 66-byte message in about 16 ns, and stores and prints one in about 70 ns. It simulates a million messages in 7 seconds.
+On the machine that it was written on, bench/main.stet stores a 66-byte message in about 30 ns, and stores and prints one in about 90 ns. It simulates a million messages in 7 seconds.
