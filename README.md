@@ -171,13 +171,12 @@ The claims are beside the code, and proved.stet has those about several calls. T
 
 **Safety**
 - No step that changes the log allocates or runs forever.
-- The work of `append` has a limit that depends only on the text's size and the number of consoles. That of `begin_chunk`, which finds the next line, has one that depends only on the record size. Neither grows with the log, or with what's skipped. Work here is Stet's count of steps, and not time.
 - A valid call can't stop the program, even in a panic: every index, sum and line buffer is proved. The one exception is running out of tickets, after 2^56 messages or 2^56 turns on one console.
 
 **Checked at run time** is whether a call is valid, as each method's `require` says. A call stops the program if it names a console that doesn't exist, makes up a panic's context, seizes outside a panic, asks for an empty chunk, or begins a chunk or leaves while it's sending. `KernelLog.new` needs at least one slot, no more thresholds than consoles, and enough memory.
 
 **Not checked** is whether a Reservation or a Turn came from this log. One from another log can act for somebody else, and so commit their half-written record.
 
-**Only tested,** by examples and by random interleavings and scenarios: that `print` hands each chunk to your function, a whole panic that waits for a console, and all of the simulator, including its delays, which consoles a logger goes to, the limits on its waits and its waking of the background task. The delays are compared with those from a second run that has no logging, except for a stretch that a panic cuts short. What's proved of `print` is proved for the functions that this package passes to it.
+**Only tested,** by examples and by random interleavings and scenarios: that `print` hands each chunk to your function, a whole panic that waits for a console, and all of the simulator, including its delays, which consoles a logger goes to, the limits on its waits and its waking of the background task. The delays are compared with those from a second run that has no logging, except for a stretch that a panic cuts short. That storing a message and finding a line take no longer in a larger log is only tested too, by a log of 200,000 records where a search wouldn't finish. What's proved of `print` is proved for the functions that this package passes to it.
 
 On the machine that it was written on, bench/main.stet stores a 66-byte message in about 30 ns, and stores and prints one in about 90 ns. It simulates a million messages in 7 seconds.

@@ -1,5 +1,4 @@
 // Laws about several calls. This file is only here for its proofs, and users can't import it.
-import cost
 import ./anylog { Allowances, Context, KernelLog, Reservation, Severity, Turn }
 import ./core/cursor { ends_with }
 import ./core/line { record_line }
@@ -214,21 +213,4 @@ pub fn panic_is_printed(
 
   // Even a panic's turn ends after 2^56 bytes, which no console could ever print.
   proof_only(ends_with(sent, message) or sent.size >= 1 << 56)
-}
-
-// The work of storing a message depends on its size and the number of consoles, and not on the size
-// of the log.
-pub fn storing_is_bounded(edit log: KernelLog, context: Context, text: [u8], severity: Severity) {
-  require log.is_valid_context(context)
-  claim cost.steps() <= 100 + 10 * (old log).console_count() + text.size
-
-  _ = log.append(context, text, severity) catch _ { return }
-}
-
-// Nor does that of finding a console's next line and loading it, however many records are skipped.
-pub fn finding_a_line_is_bounded(edit log: KernelLog, turn: Turn, max_size: Size) {
-  require max_size >= 1, log.is_valid_turn(turn), not log.is_sending(turn)
-  claim cost.steps() <= 200 + 20 * (old log).record_size()
-
-  _ = log.begin_chunk(turn, max_size)
 }

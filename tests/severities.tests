@@ -186,5 +186,13 @@ test "a large log is as quick, with old errors to keep and chatter to skip" {
     log.append(task, "", :debug)
   }
 
-  expect log.printed(0) == capacity / 2 and log.missed(0) == 0
+  // Each of these adds to what lies between the console and its next line.
+  for _ in 0..capacity {
+    log.append(task, "", :debug)
+    expect log.request_turn(0, task) is none
+  }
+
+  log.append(task, "", :warning)
+  log.print(0, task, _ => {})
+  expect log.printed(0) == capacity / 2 + 1 and log.missed(0) == 0
 }
