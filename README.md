@@ -62,7 +62,7 @@ Put a limit on how long you try again after `:wait`, and then `leave`. An owner 
 To panic, get a context from `start_panic(cpu)`, log with it, and request a turn on each console. If one still `has_backlog` after that, stop the other CPUs and get its turn from `seize`. Print like this after each message, since a panic's own lines can be overwritten when the log fills up.
 
 ## A slow console beside a fast one
-Here the flight recorder takes everything, and the 9600 baud port only what's at least a warning. The chatter costs the port nothing, and can't push the warning out of the log.
+Here the flight recorder takes everything, and the 9600 baud port only what's at least a warning. The chatter costs the port nothing, and overwrites older chatter before it would a warning that's still needed.
 
 ```stet
 import truck/anylog { Allowances, Context, KernelLog }
