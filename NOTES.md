@@ -1,15 +1,15 @@
 # Notes
 
 ## Open questions about the spec
-There are none.
+- Should a panic print on a paused console? The ticket on pausing says that a paused console gives no turn, and that pausing ends its owner's, but doesn't mention panics. Rule 6 says that a panic's message reaches every console, so a panic ignores a pause, even though that spoils a download.
 
 ## Rules that must always hold
 1. A half-written record is never printed.
 2. Each console prints the records that it wants in order, and reports as missed exactly those that it wanted and will never print. Once it has caught up, its printed, missed and skipped records add up to all that were asked for, apart from those being written or shut out.
 3. Outside a panic, nobody prints more in a turn than their allowance.
 4. A more urgent context can take the console from a less urgent one, but never the reverse, and only a panic does so between safe points.
-5. No line is forgotten: while a console has something to print, somebody owns it or the background task is called for.
-6. A panic's message reaches every console, whatever the other contexts were in the middle of.
+5. No line is forgotten: while a console has something to print and isn't paused, somebody owns it or the background task is called for.
+6. A panic's message reaches every console, paused or not, whatever the other contexts were in the middle of.
 7. Logging never allocates, and never waits for a context that it interrupted, even by way of other CPUs and consoles.
 8. Once a panic has begun, no other context begins a chunk or gets a turn.
 9. A valid call never stops the program, even in a panic.
@@ -18,6 +18,8 @@ There are none.
 12. A record that a console needs is never overwritten while the log has a committed record that's less severe, or one that no console needs.
 13. No threshold keeps an emergency's or a panic's message off a console.
 14. Storing a message, and finding a console's next line, take no longer in a larger log, however many records are skipped.
+15. A console that's resumed carries on from the same byte. It repeats nothing, and reports exactly what it missed meanwhile.
+16. No task or interrupt ever waits for a paused console.
 
 ## Other rules
 - An allowance is a number of bytes on one console, and a logger takes one turn on each console that wants its message.
@@ -42,6 +44,11 @@ There are none.
 - A context doesn't wait for a CPU that's waiting too, while somebody waits for its own, since that could deadlock. If it's more urgent than all who wait for its CPU, they leave. Otherwise it does, and its record is printed later.
 - An ordinary logger outranks the background task, so a task that floods the log pays for a turn with each message that it can get one for.
 - A context that lands on its own CPU's owner in the middle of a chunk can't wait for it. Unless it's a panic, it leaves its record to be printed later.
+- Consoles start unpaused. Pausing a paused one, or resuming an unpaused one, does nothing. Neither call waits or needs a context.
+- A paused console gives a turn to nobody but a panic, and doesn't call for the background task. It wants, needs, skips and misses records just as one that nobody has got round to.
+- Pausing sends the console's waiter away, and ends its owner's turn. If a chunk is in flight, the turn ends with that chunk, as "taken over", or as "caught up" if nothing is left. Resuming brings neither turn back.
+- A console is *quiet* when it's paused and has no chunk in flight.
+- A panic doesn't resume a console, which is still quiet between the panic's chunks. During a panic, pausing and resuming only change whether a console is paused, and end none of the panic's turns or waits.
 - A Reservation or a Turn only means something to the log that gave it out, and keeping it with that log is the caller's job.
 - In the simulator, a logger asks for a turn only on the consoles that want its message, whether or not it got a slot. It doesn't wake the others' background tasks either.
 - In the simulator, only `:log_at` gives a severity. A `:log`, an `:emergency` and a `:panic` are info, and so have no mark.
@@ -49,3 +56,6 @@ There are none.
 - In the simulator, a job that wakes just as another's work is done can still preempt it. That goes for the run without logging too, which delays are measured against.
 - A panicking job's last stretch ends when its panic has printed, and would have ended when it got to the panic. That earlier panic isn't taken to stop anybody else's work.
 - In the simulator, the limit on a wait goes by the message's urgency, and not the job's kind. It starts again for each message and each console.
+- In the simulator, pausing and resuming take no time. A job that resumes a console takes no turn for that, but wakes its background task if that's called for, even if the console wasn't paused.
+- A run may end with a console still paused. Its output then leaves out any line that it's partway through, and its count of missed records leaves out any that it hasn't begun to report.
+- A scenario in which a job pauses or resumes a console that it doesn't have is refused, even if the job would never get that far.
