@@ -361,3 +361,131 @@ test "a console wants what's at least as severe as its threshold, and all that's
   expect takers == if context.urgency is :emergency | :panic { [4, 4, 4, 4] } else { [1, 2, 3, 4] }
   expect log.wants(1, task) and not log.wants(2, task)
 }
+
+fn port_with_hello() -> KernelLog {
+  var log = KernelLog.new(8, 32, [Allowances {}])
+  log.append(task, "hello")
+  log
+}
+
+test "a paused console keeps its backlog until it's resumed, while another prints" {
+  var log = KernelLog.new(8, 32, [Allowances {}, Allowances {}])
+  log.pause(port)
+  log.append(task, "a")
+  expect log.is_paused(port) and log.is_quiet(port) and log.has_backlog(port)
+  context = Context { cpu: 0, urgency: each(Urgency.background, :task, :interrupt, :emergency) }
+  expect log.request_turn(port, context) is none and log.output(context, port) == ""
+  expect not log.needs_background(port)
+  expect not log.is_paused(recorder) and not log.is_quiet(recorder)
+  expect log.output(task, recorder) == "#0 a\n"
+
+  log.resume(port)
+  expect log.needs_background(port) and log.output(background, port) == "#0 a\n"
+}
+
+test "a pause at a safe point ends the turn at once, and resuming doesn't bring it back" {
+  var log = port_with_hello()
+  owner = log.turn(0, :task)
+  expect log.start_sending(owner, 4) == "#0 h" and log.end_chunk(owner) is none
+  log.pause(port)
+  expect log.is_quiet(port)
+
+  log.resume(port)
+  expect log.begin_chunk(owner, 4) is :over
+  expect log.output(background) == "ello\n"
+}
+
+test "a pause sends the waiter away, and lets the owner finish its chunk" {
+  var log = port_with_hello()
+  owner = log.turn(0, :task)
+  expect log.start_sending(owner, 4) == "#0 h"
+  waiter = log.turn(1, each(Urgency.task, :emergency))
+  expect log.begin_chunk(waiter, 4) is :wait
+
+  log.pause(port)
+  expect log.is_paused(port) and not log.is_quiet(port)
+  expect log.begin_chunk(waiter, 4) is :over
+  expect log.request_turn(port, Context { cpu: 2, urgency: :emergency }) is none
+  expect log.chunk(owner).utf8_lossy() == "#0 h" and log.end_chunk(owner) == :taken_over
+  expect log.is_quiet(port) and not log.needs_background(port)
+}
+
+test "one resume undoes two pauses, but the turn still ends with its chunk" {
+  var log = port_with_hello()
+  owner = log.turn(0, :task)
+  expect log.start_sending(owner, 4) == "#0 h"
+  for _ in 0..2 { log.pause(port) }
+  log.resume(port)
+  expect not log.is_paused(port) and not log.needs_background(port)
+  expect log.end_chunk(owner) == :taken_over
+  expect log.needs_background(port) and log.output(background) == "ello\n"
+}
+
+test "a resumed console reports what it missed meanwhile, and not what it skipped" {
+  var log = KernelLog.new(2, 32, [Allowances {}], [:warning])
+  log.pause(port)
+  for text in ["a", "b", "c"] { log.append(task, text, :warning) }
+  log.append(task, "d", :debug)
+  log.resume(port)
+  expect log.output(background) == "** missed 2 records, 2 in all **\n#2/W c\n"
+  expect log.skipped(port) == 1
+}
+
+test "a turn that's paused in its last chunk has caught up" {
+  var log = port_with_hello()
+  owner = log.turn(0, :task)
+  expect log.start_sending(owner, 99) == "#0 hello\n"
+  log.pause(port)
+  expect log.end_chunk(owner) == :caught_up and log.is_quiet(port)
+}
+
+test "resuming an unpaused console disturbs neither its owner nor its waiter" {
+  var log = port_with_hello()
+  (owner, waiter) = (log.turn(0, :task), log.turn(1, :task))
+  log.resume(port)
+  expect log.begin_chunk(waiter, 4) is :wait and log.start_sending(owner, 4) == "#0 h"
+}
+
+test "a logger may wait for a chunk that outlasts a pause, and then carries on from it" {
+  var log = port_with_hello()
+  owner = log.turn(0, :task)
+  expect log.start_sending(owner, 4) == "#0 h"
+  log.pause(port)
+  log.resume(port)
+  waiter = log.turn(1, :task)
+  expect log.begin_chunk(waiter, 99) is :wait and log.end_chunk(owner) == :taken_over
+  expect log.start_sending(waiter, 99) == "ello\n"
+}
+
+test "asking for a paused console sends nobody away from another" {
+  var log = busy_consoles(2)
+  waiter = log.turn(0, :interrupt, console: 1)
+  log.pause(0)
+  expect log.request_turn(0, Context { cpu: 1, urgency: :emergency }) is none
+  expect log.begin_chunk(waiter, 1) is :wait
+}
+
+test "a panic prints on a paused console, and leaves it paused" {
+  var log = port_with_hello()
+  log.pause(port)
+  context = log.panic_on(0, "stop")
+  output = if each(false, true) { log.seize_and_print(context) } else { log.output(context) }
+  expect output == "#0 hello\n#1 stop\n" and log.is_paused(port)
+}
+
+test "a pause ends neither a panic's wait nor its turn, and a resume lets nobody else in" {
+  var log = port_with_hello()
+  owner = log.turn(1, :task)
+  expect log.start_sending(owner, 4) == "#0 h"
+  _ = log.panic_on(0, "stop")
+  turn = log.turn(0, :panic)
+  log.pause(port)
+  expect log.begin_chunk(turn, 99) is :wait and log.end_chunk(owner) == :taken_over
+
+  log.resume(port)
+  expect log.request_turn(port, task) is none and not log.needs_background(port)
+  expect log.start_sending(turn, 99) == "ello\n"
+  log.pause(port)
+  expect not log.is_quiet(port) and log.end_chunk(turn) is none
+  expect log.start_sending(turn, 99) == "#1 stop\n"
+}

@@ -212,7 +212,7 @@ pub fn Duty.dismiss_waiter_for(edit self, cpu: Size) {
   if @waiter_for(cpu) is not none { @waiter = none }
 }
 
-// Ends every turn at its next safe point, for a panic.
+// Ends every turn at its next safe point, for a panic or a pause.
 pub fn Duty.recall(edit self) {
   @waiter = none
   if @in_flight == 0 { @owner = none }

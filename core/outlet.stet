@@ -9,7 +9,12 @@ import ./duty { Duty }
 import ./records { Records }
 import ./severity { Rank, rank_count }
 
-pub data Outlet { allowances: Allowances, cursor: Cursor, duty: Duty = Duty.new() }
+pub data Outlet {
+  allowances: Allowances,
+  cursor: Cursor,
+  duty: Duty = Duty.new(),
+  is_paused: Bool = false,
+}
 
 pub spec fn any_needs(outlets: [Outlet], records: Records, sequence: Int) -> Bool {
   any outlet in outlets { outlet.cursor.needs(records, sequence) }
