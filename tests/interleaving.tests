@@ -1,7 +1,7 @@
 // Several contexts take their steps in a random order, through the public calls alone. Any of them
 // may stall at any step. The rules are checked against what the devices were given.
 import anylog { Allowances, Closed, Context, KernelLog, Reservation, Severity, Turn, Urgency }
-import random
+import random { Rng }
 
 const allowances = Allowances { background: 40, task: 11, interrupt: 3, emergency: 25 }
 const limits = [40, 11, 3, 25, Int.max_value()]  // These are in order of urgency.
@@ -9,7 +9,14 @@ const restart_notice = "\n** cut off by a panic, printing again **\n"
 const console_count = 2
 const marks = ["/D", "", "/W", "/E"]  // These are in order of severity.
 
-type Printer { turn: Turn, console: Size, sent: Int = 0, is_sending: Bool = false }
+type Printer {
+  turn: Turn,
+  console: Size,
+  sent: Int = 0,
+  is_sending: Bool = false,
+  has_met_pause: Bool = false,
+}
+
 data Message { urgency: Urgency, severity: Severity, text: Text }
 type Thresholds = [Severity; console_count]
 type Actor { context: Context, draft: (Reservation, Message)? = none, printer: Printer? = none }
@@ -22,6 +29,7 @@ type World {
   committed: List<Message> = [],
   attempts: List<Message> = [],
   cut_off: Set<Size> = Set(),  // The consoles that were seized in the middle of a chunk.
+  paused: Set<Size> = Set(),
 }
 
 fn World.new(capacity: Size, thresholds: Thresholds) -> World {
@@ -76,6 +84,11 @@ fn World.request(edit self, who: Int, console: Size) {
   turn = @log.request_turn(console, context)
   @actors[who].printer = turn.map(granted => Printer { turn: granted, console })
 
+  if @paused.has(console) and context.urgency != :panic {
+    expect turn is none and @owner(console) == before
+    return
+  }
+
   holder = before else {
     expect (@owner(console) == who) == @log.has_backlog(console)
     return
@@ -93,15 +106,19 @@ fn World.step_printer(edit self, who: Int, max_size: Size, gives_up: Bool) {
   edit printer = actor.printer else return
   if printer.is_sending {
     printer.is_sending = false
-    if @log.end_chunk(printer.turn) is not none {
-      expect @log.begin_chunk(printer.turn, 1) is :over
+    ending = @log.end_chunk(printer.turn)
+    if ending is not none { expect @log.begin_chunk(printer.turn, 1) is :over }
+    if printer.has_met_pause {
+      expect ending == if @log.has_backlog(printer.console) { :taken_over } else { :caught_up }
     }
 
     return
   }
 
   if gives_up { @log.leave(printer.turn) }
-  match @log.begin_chunk(printer.turn, max_size) {
+  step = @log.begin_chunk(printer.turn, max_size)
+  if printer.has_met_pause { expect step is :over }
+  match step {
     :wait => {}
     :over => actor.printer = none
     :send => {
@@ -114,10 +131,40 @@ fn World.step_printer(edit self, who: Int, max_size: Size, gives_up: Bool) {
   }
 }
 
+fn World.pause(edit self, console: Size) {
+  @log.pause(console)
+  @paused.add(console)
+  for edit actor in @actors {
+    edit printer = actor.printer else continue
+    if printer.console == console and actor.context.urgency != :panic {
+      printer.has_met_pause = true
+    }
+  }
+}
+
+fn World.resume(edit self, console: Size) {
+  @log.resume(console)
+  _ = @paused.swap_remove(console)
+}
+
+// It mostly resumes, so that the consoles still get a lot printed.
+fn World.pause_or_resume(edit self, edit rng: Rng) {
+  console = rng.below(console_count)
+  if rng.below(3) == 0 { @pause(console) } else { @resume(console) }
+}
+
+fn World.is_sending(self, console: Size) -> Bool {
+  @actors.any(actor => {
+    actor.printer is some(printer) and printer.console == console and printer.is_sending
+  })
+}
+
 fn World.shuffle(edit self, seed: u64, steps: Int) {
   var rng = random.new(seed)
   writing_odds = 2 + rng.below(20)
+  pausing_percent = [0, 0, 3, 20][rng.below(4)]
   for step in 0..steps {
+    if rng.below(100) < pausing_percent { @pause_or_resume(edit rng) }
     who = rng.below(@actors.size)
     if rng.below(writing_odds) == 0 {
       @step_writer(who, rng.below(8) == 0, Severity.all[rng.below(4)])
@@ -127,9 +174,15 @@ fn World.shuffle(edit self, seed: u64, steps: Int) {
       @step_printer(who, 1 + rng.below(12), rng.below(8) == 0)
     }
 
-    // No line is forgotten: unless one of the actors owns a backlog, it calls for the background.
     console = step % console_count
-    expect @log.needs_background(console) == (@log.has_backlog(console) and @owner(console) is none)
+    is_paused = @paused.has(console)
+    expect @log.is_paused(console) == is_paused
+    expect @log.is_quiet(console) == (is_paused and not @is_sending(console))
+
+    // No line is forgotten: unless a backlog is paused or has an owner, it calls for the
+    // background.
+    expect @log.needs_background(console)
+      == (@log.has_backlog(console) and not is_paused and @owner(console) is none)
   }
 }
 
@@ -179,6 +232,7 @@ test "the rules hold however the contexts are interleaved" (
   }
 
   for console in 0..console_count {
+    world.resume(console)
     while world.log.needs_background(console) {
       world.log.print(console, Context { cpu: 0, urgency: :background }, bytes => {
         world.devices[console].extend(bytes)
@@ -306,6 +360,7 @@ test "a panic gets through while the others go on trying" (
 
   panicker = world.start_panic(rng.below(3))
   for _ in 0..rng.below(120) {
+    if rng.below(8) == 0 { world.pause_or_resume(edit rng) }
     if rng.below(3) > 0 {
       world.step_shut_out(rng.below(panicker))
     } else if world.actors[panicker].printer is not none {

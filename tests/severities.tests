@@ -1,4 +1,4 @@
-// Checks severities, thresholds and a full log against a slow model that searches plain lists.
+// Checks severities, thresholds, pauses and a full log against a slow model that searches lists.
 import anylog { Allowances, Context, KernelLog, Reservation, Severity, Urgency }
 import random { Rng }
 
@@ -14,6 +14,7 @@ data Stored { number: Int, message: Message, needed_by: List<Int> }
 
 data Reader {
   threshold: Severity,
+  is_paused: Bool = false,
   unsent: Text = "",
   unreported: Int = 0,
   printed: Int = 0,
@@ -116,9 +117,15 @@ fn Pair.start_panic(edit self) {
   while @model.open.pop() is some((_, message)) { @model.lose(message) }
 }
 
+fn Pair.set_paused(edit self, console: Int, is_paused: Bool) {
+  if is_paused { @log.pause(console) } else { @log.resume(console) }
+  @model.readers[console].is_paused = is_paused
+}
+
 fn Pair.print_chunk(edit self, console: Int, max_size: Size) {
   granted = @log.request_turn(console, @panic else Context { cpu: 0, urgency: :background })
-  expect (granted is not none) == @model.has_backlog(console)
+  may_print = not @model.readers[console].is_paused or @panic is not none
+  expect (granted is not none) == (@model.has_backlog(console) and may_print)
   turn = granted else return
 
   if @model.readers[console].unsent.is_empty() { @model.begin_line(console) }
@@ -135,7 +142,8 @@ fn Pair.expect_same_counts(self) {
     expect @log.printed(console) == reader.printed and @log.missed(console) == reader.missed
     expect @log.skipped(console) == reader.skipped
     expect @log.has_backlog(console) == @model.has_backlog(console)
-    expect @log.needs_background(console) == (@model.has_backlog(console) and @panic is none)
+    expect @log.needs_background(console)
+      == (@model.has_backlog(console) and @panic is none and not reader.is_paused)
   }
 }
 
@@ -153,6 +161,10 @@ test "the log prints and counts what the model does" (seed: u64, capacity: Capac
 
   printing_odds = 1 + rng.below(9)
   for step in 0..400 {
+    if thresholds.size > 0 and rng.below(20) == 0 {
+      pair.set_paused(rng.below(thresholds.size), is_paused: rng.below(4) == 0)
+    }
+
     if rng.below(500) == 0 {
       pair.start_panic()
     } else if thresholds.size > 0 and rng.below(10) < printing_odds {
@@ -169,6 +181,7 @@ test "the log prints and counts what the model does" (seed: u64, capacity: Capac
   }
 
   for console in 0..thresholds.size {
+    pair.set_paused(console, is_paused: false)
     while pair.model.has_backlog(console) { pair.print_chunk(console, 99) }
   }
 
