@@ -22,6 +22,7 @@ pub type Job = scenarios.Job
 pub type Device = scenarios.Device
 pub type Scenario = scenarios.Scenario
 pub type NoSuchCpu = scenarios.NoSuchCpu
+pub type NoSuchConsole = scenarios.NoSuchConsole
 
 pub type Line = outcome.Line
 pub type TurnTaken = outcome.TurnTaken
@@ -29,8 +30,9 @@ pub type Output = outcome.Output
 pub type Delay = outcome.Delay
 pub type Run = outcome.Run
 
-// Runs until every job has ended and every console has caught up, or until a panic has printed.
-pub fn run(scenario: Scenario) -> Run fails NoSuchCpu {
+// Runs until every job has ended and every console has caught up or is paused, or until a panic has
+// printed.
+pub fn run(scenario: Scenario) -> Run fails NoSuchCpu | NoSuchConsole {
   scenario.validate()
   machine.run(scenario) catch e { panic("the simulator misused the log: {e}") }
 }

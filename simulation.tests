@@ -464,3 +464,79 @@ test "a skipped message doesn't wake the background task for somebody else's lin
   outcome = run(Scenario { cpus: 2, store_time: 0s, consoles: [recorder, port], jobs })
   expect turns(outcome.consoles[1]) == [("a", 9, :caught_up)]
 }
+
+fn background_turn(time: Duration, bytes: Size) -> TurnTaken {
+  TurnTaken { time, name: "background", urgency: :background, bytes, ending: :caught_up }
+}
+
+test "a job that resumes a console leaves the printing to the background task" {
+  jobs = [Job { name: "a", actions: [:pause(0), :log("a"), :sleep(50ms), :resume(0)] }]
+  outcome = run(Scenario { ..with_instant_storing(jobs), cpus: 1, capacity: 8 })
+  expect outcome.delays == [Delay { name: "a" }]
+  expect outcome.consoles[0].turns == [background_turn(50ms, 5)]
+  expect outcome.consoles[0].lines == [Line { time: 55ms, text: "#0 a" }]
+}
+
+test "a pause ends another CPU's turn with its chunk, and the line goes on afterwards" {
+  jobs = [
+    Job { name: "a", actions: [:log("abcdefgh")] },
+    Job { name: "b", cpu: 1, start: 5ms, actions: [:pause(0), :sleep(20ms), :resume(0)] },
+  ]
+
+  outcome = run(Scenario { ..with_instant_storing(jobs), capacity: 8 })
+  expect outcome.consoles[0].turns == [
+    TurnTaken { time: 0s, name: "a", urgency: :task, bytes: 8, ending: :taken_over },
+    background_turn(25ms, 4),
+  ]
+  expect outcome.consoles[0].lines == [Line { time: 29ms, text: "#0 abcdefgh" }]
+  expect outcome.delays.map(delay => delay.total) == [8ms, 0s]
+}
+
+test "a run may end with a console still paused" {
+  jobs = [Job { name: "a", actions: [:pause(0), :log("a")] }]
+  outcome = run(Scenario { ..with_instant_storing(jobs), cpus: 1, capacity: 8 })
+  expect outcome.elapsed == 0s and outcome.consoles == [Output { name: "serial" }]
+}
+
+test "a scenario can't name a console that it lacks" {
+  action = each(Action.pause(1), :resume(1))
+  scenario = with_instant_storing([Job { name: "download", actions: [action, :log("a")] }])
+  expect run(scenario) fails NoSuchConsole { name: "download", console: 1 }
+
+  message = run(scenario).text() catch e { "{e}" }
+  expect message == "download pauses or resumes console 1, which the scenario doesn't have"
+}
+
+test "a pause lets a waiter go at once, even if the owner is stuck in its chunk" {
+  outcome = run(with_instant_storing([
+    Job { name: "owner", actions: [:log("routine")] },
+    Job { name: "hang", kind: :nmi, start: 1ms, actions: [:work(4ms), :pause(0), :work(1s)] },
+    Job { name: "waiter", cpu: 1, start: 2ms, actions: [:log("a"), :emergency("b")] },
+  ]))
+
+  expect outcome.delays[2] == Delay { name: "waiter", waiting: 3ms, total: 3ms, worst: 3ms }
+  expect turns(outcome.consoles[0]) == [("owner", 4, :taken_over)]
+  expect outcome.consoles[0].lines == []
+}
+
+test "the background task starts again after a brief pause, in a chunk or between two" {
+  cpu = Size(each(0, 1))
+  outcome = run(with_instant_storing([
+    Job { name: "a", actions: [:pause(0), :log("abcdefgh"), :resume(0)] },
+    Job { name: "b", cpu, start: 1ms, actions: [:pause(0), :resume(0)] },
+  ]))
+
+  expect turns(outcome.consoles[0])
+    == [("background", 4, :taken_over), ("background", 8, :caught_up)]
+  expect outcome.consoles[0].lines == [Line { time: 12ms, text: "#0 abcdefgh" }]
+}
+
+test "a panic prints on a console that was paused partway through a line" {
+  outcome = run(with_instant_storing([
+    Job { name: "a", actions: [:log("abcdefgh")] },
+    Job { name: "b", cpu: 1, start: 1ms, actions: [:pause(0), :sleep(9ms), :panic("halt")] },
+  ]))
+
+  expect outcome.consoles[0].lines
+    == [Line { time: 18ms, text: "#0 abcdefgh" }, Line { time: 26ms, text: "#1 halt" }]
+}

@@ -246,6 +246,11 @@ fn Machine.begin_action(edit self, id: Size) {
       @start_panic(id)
       @begin_record(id, :panic, text)
     }
+    :pause(console) => @log.pause(console)
+    :resume(console) => {
+      @log.resume(console)
+      @wake_background(console)
+    }
   }
 }
 
@@ -364,8 +369,15 @@ fn Screen.receive(edit self, byte: u8, time: Duration) {
 
 // A logger goes on to the next console, and a background task goes to the back of its CPU's queue.
 fn Machine.end_visit(edit self, id: Size, console: Size) {
-  background = @scenario.jobs.size + console
-  if id == background { @suspend(id) } else { @go_to_console(id, console + 1) }
+  if id == @background_of(console) { @suspend(id) } else { @go_to_console(id, console + 1) }
+  @wake_background(console)
+}
+
+fn Machine.background_of(self, console: Size) -> Size { @scenario.jobs.size + console }
+
+// Wakes the console's background task, if it's called for and is asleep.
+fn Machine.wake_background(edit self, console: Size) {
+  background = @background_of(console)
   if @log.needs_background(console) and @runners[background].woke_at is none {
     @enter(background, :requesting(console))
     @wake(background)

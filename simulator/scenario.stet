@@ -6,6 +6,7 @@ pub type Count = Size where it >= 1
 
 // When an interrupt sleeps, its handler returns, and it fires again after that time.
 // A message's severity is :info, unless :log_at gives it another.
+// :pause and :resume take no time, and name a console by its index in the scenario.
 pub type Action =
   | work(Span)
   | sleep(Span)
@@ -13,6 +14,8 @@ pub type Action =
   | log_at(Severity, Text)
   | emergency(Text)
   | panic(Text)
+  | pause(Size)
+  | resume(Size)
 
 // A task keeps its CPU from other tasks until it sleeps or ends. An interrupt preempts tasks and
 // interrupts of a lower level, but is masked while its CPU sends a chunk. An NMI can't be masked.
@@ -67,9 +70,22 @@ NoSuchCpu is Shown {
   }
 }
 
-pub fn Scenario.validate(self) fails NoSuchCpu {
+pub data NoSuchConsole { name: Text, console: Size }
+
+NoSuchConsole is Shown {
+  fn text(self) -> Text {
+    "{@name} pauses or resumes console {@console}, which the scenario doesn't have"
+  }
+}
+
+pub fn Scenario.validate(self) fails NoSuchCpu | NoSuchConsole {
   for job in @jobs {
     if job.cpu >= @cpus { fail NoSuchCpu { name: job.name, cpu: job.cpu } }
+    for action in job.actions {
+      if action is :pause(console) | :resume(console) and console >= @consoles.size {
+        fail NoSuchConsole { name: job.name, console }
+      }
+    }
   }
 
   for device in @consoles {

@@ -53,7 +53,7 @@ fn random_scenario(edit rng: Rng) -> Scenario {
 fn messages(job: Job) -> List<Text> {
   job.actions.filter_map(action => match action {
     :log(text) | :log_at(_, text) | :emergency(text) | :panic(text) => some(text)
-    :work(_) | :sleep(_) => none
+    :work(_) | :sleep(_) | :pause(_) | :resume(_) => none
   })
 }
 
