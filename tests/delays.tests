@@ -5,13 +5,13 @@ import simulation { Action, Allowances, Delay, Device, Job, Kind, Scenario }
 
 // Every time is a few whole milliseconds, or none, so that things often happen at the same moment.
 fn random_scenario(edit rng: Rng) -> Scenario {
-  cpus = 1 + rng.below(2)
+  (cpus, console_count) = (1 + rng.below(2), 1 + rng.below(2))
   Scenario {
     cpus,
     store_time: rng.below(3) * 1ms,
     patience: rng.below(6) * 1ms,
     urgent_patience: rng.below(6) * 1ms,
-    consoles: List.filled_by(1 + rng.below(2), _ => Device {
+    consoles: List.filled_by(console_count, _ => Device {
       name: "console",
       byte_time: rng.below(2) * 1ms,
       chunk_size: 1 + rng.below(4),
@@ -23,11 +23,13 @@ fn random_scenario(edit rng: Rng) -> Scenario {
       kind: [Kind.task, :task, :interrupt(0), :interrupt(1), :nmi][rng.below(5)],
       cpu: rng.below(cpus),
       start: rng.below(12) * 1ms,
-      actions: List.filled_by(rng.below(7), _ => match rng.below(8) {
+      actions: List.filled_by(rng.below(7), _ => match rng.below(10) {
         0 => Action.sleep(0s)
         1 => :sleep(rng.below(8) * 1ms)
         2 => :emergency("e")
         3 | 4 => :log("m")
+        5 => :pause(rng.below(console_count))
+        6 => :resume(rng.below(console_count))
         else => :work(rng.below(5) * 1ms)
       }),
     }),
@@ -135,6 +137,9 @@ test "a panic adds to its own job's delay, and keeps those of the stretches befo
 test "where nobody logs, nobody is delayed" (seed: u64) {
   var rng = random.new(seed)
   var scenario = random_scenario(edit rng)
-  for edit job in scenario.jobs { job.actions.retain(action => action is :work(_) | :sleep(_)) }
+  for edit job in scenario.jobs {
+    job.actions.retain(action => action is not :log(_) | :emergency(_))
+  }
+
   expect simulation.run(scenario).delays == scenario.jobs.map(job => Delay { name: job.name })
 }

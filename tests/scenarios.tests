@@ -50,6 +50,18 @@ fn random_scenario(edit rng: Rng) -> Scenario {
   }
 }
 
+// In half of the scenarios, has some jobs pause a console, and resume it later in their actions.
+fn maybe_add_pauses(edit rng: Rng, edit scenario: Scenario) {
+  if rng.below(2) == 0 { return }
+  for edit job in scenario.jobs {
+    for _ in 0..rng.below(3) {
+      (console, at) = (rng.below(scenario.consoles.size), rng.below(job.actions.size + 1))
+      job.actions.insert(at + rng.below(job.actions.size + 1 - at), :resume(console))
+      job.actions.insert(at, :pause(console))
+    }
+  }
+}
+
 fn messages(job: Job) -> List<Text> {
   job.actions.filter_map(action => match action {
     :log(text) | :log_at(_, text) | :emergency(text) | :panic(text) => some(text)
@@ -113,7 +125,8 @@ test "every message is printed, reported or skipped, and each job's own delay is
   seed: u64,
 ) {
   var rng = random.new(seed)
-  scenario = random_scenario(edit rng)
+  var scenario = random_scenario(edit rng)
+  maybe_add_pauses(edit rng, edit scenario)
   outcome = simulation.run(scenario)
   for console, output in outcome.consoles {
     (device, total) = (scenario.consoles[console], scenario.jobs.flat_map(messages).size)
@@ -159,7 +172,9 @@ test "every wait ends by itself, however patient the waiter is" (seed: u64) {
     actions: [if rng.below(4) == 0 { :emergency("job{n};") } else { :log("job{n};") }],
   })
 
-  outcome = simulation.run(Scenario { cpus, consoles, jobs, patience: 1h, urgent_patience: 1h })
+  var scenario = Scenario { cpus, consoles, jobs, patience: 1h, urgent_patience: 1h }
+  maybe_add_pauses(edit rng, edit scenario)
+  outcome = simulation.run(scenario)
   expect outcome.elapsed < 1s
   for console, output in outcome.consoles {
     expect accounted_for(output, consoles[console], jobs) == jobs.size
@@ -188,6 +203,7 @@ test "patience makes no difference to an emergency or a panic" (seed: u64) {
 test "a panic's message is the last line on every console" (seed: u64) {
   var rng = random.new(seed)
   var scenario = random_scenario(edit rng)
+  maybe_add_pauses(edit rng, edit scenario)
   (cpu, start) = (rng.below(scenario.cpus), rng.below(900) * 1us)
   scenario.jobs.push(Job { name: "fault", kind: :nmi, cpu, start, actions: [:panic("halt")] })
   outcome = simulation.run(scenario)
@@ -221,4 +237,22 @@ test "a console that wants none of the messages changes nothing for anybody" (se
   skipped = scenario.jobs.flat_map(messages).size
   expect outcome.consoles.remove(at) == Output { name: "console", skipped }
   expect outcome == plain
+}
+
+test "a download has the wire to itself once a chunk's time has passed" (seed: u64) {
+  var rng = random.new(seed)
+  var scenario = random_scenario(edit rng)
+
+  // It has a CPU of its own, so that it's on time. An NMI could hold a chunk up for longer.
+  (start, span) = (rng.below(900) * 1us, rng.below(900) * 1us)
+  actions: List<Action> = [:pause(0), :sleep(span), :resume(0)]
+  scenario.jobs.retain(job => job.kind != :nmi)
+  scenario.jobs.push(Job { name: "download", cpu: scenario.cpus, start, actions })
+  scenario.cpus += 1
+
+  (device, output) = (scenario.consoles[0], simulation.run(scenario).consoles[0])
+  quiet_at = start + device.byte_time * device.chunk_size
+  expect not output.turns.any(turn => start < turn.time < start + span)
+  expect not output.lines.any(line => quiet_at < line.time < start + span)
+  expect accounted_for(output, device, scenario.jobs) == scenario.jobs.flat_map(messages).size
 }
