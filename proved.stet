@@ -15,6 +15,8 @@ pub type Event =
   | begin_chunk(Turn, Size)
   | end_chunk(Turn)
   | leave(Turn)
+  | pause(Size)
+  | resume(Size)
   | panic(Size)
   | seize(Size, Context)
 
@@ -46,6 +48,8 @@ fn apply(edit log: KernelLog, event: Event, watched: Turn) -> Size {
     }
     :end_chunk(turn) => _ = log.end_chunk(turn)
     :leave(turn) => log.leave(turn)
+    :pause(console) => log.pause(console)
+    :resume(console) => log.resume(console)
     :panic(cpu) => _ = log.start_panic(cpu)
     :seize(console, context) => _ = log.seize(console, context)
   }
@@ -67,6 +71,7 @@ spec fn is_valid(log: KernelLog, event: Event) -> Bool {
     :begin_chunk(turn, size) => log.has_issued(turn) and not log.is_sending(turn) and size >= 1
     :end_chunk(turn) => log.has_issued(turn)
     :leave(turn) => log.has_issued(turn) and not log.is_sending(turn)
+    :pause(console) | :resume(console) => console < log.console_count()
     :seize(console, context) => {
       console < log.console_count() and context.urgency == :panic and is_genuine(log, context)
     }
@@ -135,6 +140,28 @@ pub fn panic_shuts_others_out(
   log.request_turn(console, other) is none
 }
 
+// Whatever anybody does after a pause, even resuming the console, no earlier turn there begins
+// another chunk.
+pub fn pause_ends_turns(
+  edit log: KernelLog,
+  console: Size,
+  earlier: Turn,
+  events: [Event],
+) -> Bool {
+  require console < log.console_count(), not log.is_panicking()
+  proved require log.has_issued(earlier), earlier.is_on(console)
+  claim result
+
+  log.pause(console)
+  for event in events {
+    invariant log.has_issued(earlier) and log.is_dismissed(earlier)
+
+    if apply(edit log, event, earlier) > 0 { return false }
+  }
+
+  true
+}
+
 // Whatever state the log is in, a panic can store its message, and then take any console to print.
 pub fn panic_gets_through(
   edit log: KernelLog,
@@ -153,13 +180,15 @@ pub fn panic_gets_through(
 }
 
 // No line is forgotten: whatever state the log is in, the background task's loop comes to an end,
-// and then the console has caught up, or has an owner, or is left to a panic.
+// and then the console has caught up, or has an owner, or is paused, or is left to a panic.
 pub fn background_catches_up(edit log: KernelLog, console: Size, cpu: Size) {
   require console < log.console_count()
   claim terminates
   claim never allocates
   claim never panics except [take_ticket]
-  claim if (old log).is_free(console) and not (old log).is_panicking() {
+  claim if (old log).is_free(console)
+      and not (old log).is_panicking()
+      and not (old log).is_paused(console) {
     log.backlog(console) == []
   }
 
@@ -172,7 +201,7 @@ pub fn background_catches_up(edit log: KernelLog, console: Size, cpu: Size) {
 
 // A panic's message reaches every console. Whatever the others were in the middle of, it stores
 // its message and prints to an end, and the last thing that the device is given is that message.
-// That goes for a panic inside a panic too.
+// That goes for a paused console, and for a panic inside a panic too.
 pub fn panic_is_printed(
   edit log: KernelLog,
   cpu: Size,

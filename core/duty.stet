@@ -68,6 +68,17 @@ pub spec fn Duty.is_dismissed(self, ticket: Int) -> Bool {
   if @waiter is some(waiter) { waiter.ticket != ticket } else { true }
 }
 
+// Nobody is waiting, and any owner has only its chunk in flight to finish.
+pub spec fn Duty.has_dismissed_all(self) -> Bool {
+  @waiter is none and if @owner is some(owner) { owner.is_recalled }
+}
+
+// The same, apart from a panic's turns.
+pub spec fn Duty.is_left_to_panic(self) -> Bool {
+  (if @waiter is some(waiter) { waiter.context.urgency == :panic })
+    and if @owner is some(owner) { owner.is_recalled or owner.context.urgency == :panic }
+}
+
 pub spec fn Duty.kept_dismissals(self, before: Duty) -> Bool {
   every ticket in 0..before.next_ticket { not before.is_dismissed(ticket) or @is_dismissed(ticket) }
 }
