@@ -12,7 +12,8 @@ In the demo, a truck's steering task logs one line to a 9600 baud port just befo
 - **Each console** has its own position, and skips the records below its threshold. It prints `** missed 2 records, 3 in all **` if it loses any that it wanted.
 - **Whoever logs takes a turn** at printing, of at most their allowance in bytes. Then the console passes to a logger that's waiting, or is left to a background task. The next owner carries on from the same byte.
 - **A more urgent context takes over** at a safe point, which is any moment between two chunks. From least to most urgent, they are `:background`, `:task`, `:interrupt`, `:emergency` and `:panic`. All interrupts and NMIs are equally urgent, so one that can't wait should raise an emergency.
-- **A panic** shuts out everyone else and has no allowance. As a last resort it can seize a console in the middle of a chunk, and then prints that line again.
+- **A console can be paused** while its wire is borrowed. It then gives no turn, even to an emergency, and carries on from the same byte when it's resumed.
+- **A panic** shuts out everyone else and has no allowance. As a last resort it can seize a console in the middle of a chunk, and then prints that line again. It prints on a paused console too.
 
 ## Using the log
 Each call is one short step, and other contexts may run between any two. The package has no atomics, so on real hardware it's up to you to keep two steps from overlapping. The slow part, sending the bytes, happens between steps.
@@ -102,6 +103,44 @@ The port skipped 200, and printed:
 
 A logger should only ask for a turn where `log.wants(console, context, severity)`, or it may be handed somebody else's lines. It should ask there even if the log was full, since that console has a missed record to report.
 
+## Borrowing a console's wire
+A log line would spoil a calibration download on the same wire. So pause the console, and start the download once it's *quiet*: paused, with no chunk in flight.
+
+```stet
+import truck/anylog { Allowances, Context, KernelLog }
+
+fn main() {
+  var log = KernelLog.new(8, 120, [Allowances {}]), wire = List<u8>()
+  task = Context { cpu: 0, urgency: :task }
+  log.append(task, "hello")
+  turn = log.request_turn(0, task) else return
+  _ = log.begin_chunk(turn, 4)
+
+  log.pause(0)  // Another CPU wants the wire, in the middle of the task's chunk.
+  Console.print("quiet: {log.is_quiet(0)}")
+  wire.extend(log.chunk(turn))
+  log.end_chunk(turn)  // The task's turn ends here.
+  Console.print("quiet: {log.is_quiet(0)}")
+
+  wire.extend("[download]")
+  log.resume(0)
+  while log.needs_background(0) {
+    log.print(0, Context { cpu: 0, urgency: :background }, bytes => wire.extend(bytes))
+  }
+
+  Console.print(wire.utf8_lossy().trim_end())
+}
+```
+```text
+quiet: false
+quiet: true
+#0 h[download]ello
+```
+
+`pause` and `resume` never wait, and `is_paused` says which came last. They don't nest, so one `resume` undoes any number of pauses. After it, wake the background task if the console `needs_background`. Don't wait for `is_quiet` in a context that may have interrupted the owner, since its chunk couldn't end.
+
+A paused console still needs its records, and misses those that a full log overwrites. **A panic ignores the pause,** since its message has to reach every console. So a download can't count on the wire once the log `is_panicking`, even if the console is quiet.
+
 ## Simulating a computer
 ```stet
 import truck/anylog/simulation { Device, Job, Scenario }
@@ -137,7 +176,7 @@ abs       0.005    1.000    22.000    0.000  23.005  23.005
 
 Ended at 28.005 ms.
 ```
-A job is a `:task`, an `:interrupt(level)` or an `:nmi`, and its actions are `:work`, `:sleep`, `:log`, `:log_at(severity, text)`, `:emergency` and `:panic`. A device can have a `threshold`, and if it skips any records, a line such as `Skipped: 5` follows its own. The same figures are in `run.consoles` and `run.delays`. simulator/scenario.stet lists the settings.
+A job is a `:task`, an `:interrupt(level)` or an `:nmi`, and its actions are `:work`, `:sleep`, `:log`, `:log_at(severity, text)`, `:emergency`, `:panic`, `:pause(console)` and `:resume(console)`. A device can have a `threshold`, and if it skips any records, a line such as `Skipped: 5` follows its own. The same figures are in `run.consoles` and `run.delays`. simulator/scenario.stet lists the settings. `run` fails with `NoSuchCpu` or `NoSuchConsole` if the scenario names one that it doesn't have.
 
 A scenario's `urgent_patience` limits each wait of an emergency or a panic, and its `patience` limits everybody else's. Both are 100 ms by default. Keep `urgent_patience` longer than a chunk takes, or an emergency may leave before it can take over, and a panic may cut a line off.
 
@@ -160,14 +199,19 @@ The claims are beside the code, and proved.stet has those about several calls. T
 
 **Turns**
 - Outside a panic, a turn is never given more bytes than its allowance, whatever other contexts do meanwhile.
-- A context that asks for a busy console takes it at once exactly when it's more urgent than the owner, the owner is at a safe point, and no panic has shut it out. No step passes a console from its owner to a less urgent context, and only a panic takes one in the middle of a chunk.
+- A context that asks for a busy console takes it at once exactly when it's more urgent than the owner, the owner is at a safe point, and no panic or pause has shut it out. No step passes a console from its owner to a less urgent context, and only a panic takes one in the middle of a chunk.
 - Nobody waits for a context on their own CPU, or for a more urgent one, and CPUs never wait for each other in a circle, however many consoles the log has.
-- A waiter is only sent away by a more urgent context or a panic, or when nothing is left to print. A more urgent context does get its place, unless a panic has shut it out, it's on the owner's CPU, or its wait might close a circle. `end_chunk` reports an ending exactly when the turn is over.
-- When a turn is spent or left with more to print, the console passes to its waiter, or else is free. Outside a panic, a free console with a backlog calls for the background task and is given to whoever asks. If nothing else runs meanwhile, the background task's loop ends with nothing left to print. It's still up to you to wake that task, and to have each turn go on or leave.
+- A waiter is only sent away by a more urgent context, a panic or a pause, or when nothing is left to print. A more urgent context does get its place, unless a panic or a pause has shut it out, it's on the owner's CPU, or its wait might close a circle. `end_chunk` reports an ending exactly when the turn is over.
+- When a turn is spent or left with more to print, the console passes to its waiter, or else is free. Outside a panic, a free, unpaused console with a backlog calls for the background task and is given to whoever asks. If nothing else runs meanwhile, the background task's loop ends with nothing left to print. It's still up to you to wake that task, and to have each turn go on or leave.
+
+**Pauses**
+- A console starts unpaused, and only `pause` and `resume` change that. Neither touches the records, another console or the backlog, so a resumed console carries on from the same byte, and reports exactly what it missed. Pausing a paused console, or resuming an unpaused one, changes nothing.
+- Nobody but a panic gets a turn on a paused console or waits for it, and it doesn't call for the background task. Outside a panic, no turn from before a pause begins another chunk on that console, even after it's resumed. In a panic, pausing and resuming end no turn or wait.
+- A console is quiet exactly when it's paused and no turn is sending on it. It then stays quiet, at the same byte, until it's resumed or a panic begins.
 
 **Panics**
 - Once a panic has begun, no earlier turn begins another chunk, and no other context gets a turn or stores a record.
-- Whatever the others were doing, the first panic can store its message, seize any console and print to an end, and that message is the last thing that the device is given. So can a panic inside it, on the same CPU. That holds whatever its severity and the console's threshold. This is for a panic that has stopped the other CPUs, and has less than 2^56 bytes to print. One that logs more than the log holds before it prints overwrites its own lines.
+- Whatever the others were doing, the first panic can store its message, seize any console and print to an end, and that message is the last thing that the device is given. So can a panic inside it, on the same CPU. That holds whatever its severity and the console's threshold, and even if the console is paused. This is for a panic that has stopped the other CPUs, and has less than 2^56 bytes to print. One that logs more than the log holds before it prints overwrites its own lines.
 
 **Safety**
 - No step that changes the log allocates or runs forever.
@@ -177,6 +221,6 @@ The claims are beside the code, and proved.stet has those about several calls. T
 
 **Not checked** is whether a Reservation or a Turn came from this log. One from another log can act for somebody else, and so commit their half-written record.
 
-**Only tested,** by examples and by random interleavings and scenarios: that `print` hands each chunk to your function, a whole panic that waits for a console, and all of the simulator, including its delays, which consoles a logger goes to, the limits on its waits and its waking of the background task. The delays are compared with those from a second run that has no logging, except for a stretch that a panic cuts short. That storing a message and finding a line take no longer in a larger log is only tested too, by a log of 200,000 records where a search wouldn't finish. What's proved of `print` is proved for the functions that this package passes to it.
+**Only tested,** by examples and by random interleavings and scenarios: that `print` hands each chunk to your function, a whole panic that waits for a console, and all of the simulator, including its delays, which consoles a logger goes to, its pauses, the limits on its waits and its waking of the background task. The delays are compared with those from a second run that has no logging, except for a stretch that a panic cuts short. That storing a message and finding a line take no longer in a larger log is only tested too, by a log of 200,000 records where a search wouldn't finish. What's proved of `print` is proved for the functions that this package passes to it.
 
 On the machine that it was written on, bench/main.stet stores a 66-byte message in about 30 ns, and stores and prints one in about 90 ns. It simulates a million messages in 7 seconds.
