@@ -183,44 +183,54 @@ A scenario's `urgent_patience` limits each wait of an emergency or a panic, and 
 A *stretch* is the time from a job's waking to its next sleep, or its end. Its delay is how much later it ends than it would if logging took no time, while every job woke at the same moments and in the same order, did the same work, and was scheduled by the same rules. "Total" is the sum of those delays, and "worst" is the largest. "Held up" is what's left of the total after the job's own storing, waiting and printing. A stretch that another job's panic cuts short is charged for its CPU's logging from its waking until the panic.
 
 ## What's proved, and what's tested
-The claims are beside the code, and proved.stet has those about several calls. They hold for any order of steps, as long as no two steps overlap.
+The claims are beside the code, and proved.stet has those about several calls. They hold for any order of steps, as long as no two steps overlap. A console *needs* a record that it wants and hasn't begun to print, and its *backlog* is all that it has left to print.
+
+`print` is only partly proved. It's proved to get through as much of its console's backlog as its allowance covers, or else to change nothing. That it hands those bytes to your function is only tested, and that it leaves the other consoles alone isn't proved. Its proofs only cover the functions that this package passes to it, and not yours.
 
 **Records**
-- A committed record has the text that `append` or its writes gave it, and the severity that it was reserved with. It's marked as truncated exactly when that didn't fit, and then loses only what's past the end, and any character that the end falls in. Finding that character is left to std, and only tested here.
+- A committed record has the text that `append` or its writes gave it, and the severity that it was reserved with. It's marked as truncated exactly when the text didn't fit. It then loses only what didn't fit, and any character that would be cut in two. Finding that character is only tested.
 - A record never changes once it's committed, and a closed reservation never opens again.
-- Only a full log overwrites a record, and only one for each message. That's one that no console needs, or if there's none, the oldest of the least severe. So a record that a console needs is never lost while the log has a committed one that's less severe, or one that no console needs.
+- Only a full log overwrites a record, and only one for each message. It picks one that no console needs, or if there's none, the oldest of the least severe. So a needed record is never lost while the log keeps a committed one that's less severe or isn't needed. The new message doesn't count in that choice: even one that no console wants can overwrite an error.
 - A message is only refused when every slot is being written, or in somebody else's panic.
 
 **What a console prints**
-- Each chunk is the next bytes of the console's backlog: the rest of its line, a report of exactly what it has missed, and then the line of each stored record that it wants, in order and with its mark. So a half-written record is never printed. A line that's begun is finished even if its record is overwritten, and no text can put a newline or any other ASCII control byte but tab in it. Bytes above 0x7f are printed as they are, even Unicode's own controls.
-- Nothing is repeated unless a console is seized with a chunk in flight. Then it prints the notice, and that line from its start, along with any report that was in front of it.
-- A console wants exactly the messages that are at least as severe as its threshold, and all those from an emergency or a panic. Committing, abandoning or appending any other adds one to its count of skipped records, and doesn't give it a backlog.
-- Once a console has caught up, its counts of printed and missed records add up to all the records that it wanted. With the skipped ones, they add up to all that were asked for. Both sums leave out those still being written, and those that a panic shut out.
+- Each chunk is the next bytes of the console's backlog: the rest of its line, a report of exactly what it has missed, and then the line of each stored record that it wants, in order and with its mark. So a half-written record is never printed, and a line that's begun is finished even if its record is overwritten.
+- No text can put a newline in its line, or any other ASCII control byte but tab. Bytes above 0x7f are printed as they are, even Unicode's own controls.
+- Nothing is repeated unless a console is seized with a chunk in flight. Then it says that it was cut off, and prints that line again, with any report that was in front of it.
+- A console wants exactly the messages that are at least as severe as its threshold, and all those from an emergency or a panic. Any other message adds one to its count of skipped records, and doesn't give it a backlog.
+- Once a console has caught up, its counts of printed and missed records add up to all the messages that it wanted. With the skipped ones, they add up to all that were logged.
+- No count includes a message that's still being written, or one that was refused because of somebody else's panic.
 
 **Turns**
 - Outside a panic, a turn is never given more bytes than its allowance, whatever other contexts do meanwhile.
 - A context that asks for a busy console takes it at once exactly when it's more urgent than the owner, the owner is at a safe point, and no panic or pause has shut it out. No step passes a console from its owner to a less urgent context, and only a panic takes one in the middle of a chunk.
 - Nobody waits for a context on their own CPU, or for a more urgent one, and CPUs never wait for each other in a circle, however many consoles the log has.
-- A waiter is only sent away by a more urgent context, a panic or a pause, or when nothing is left to print. A more urgent context does get its place, unless a panic or a pause has shut it out, it's on the owner's CPU, or its wait might close a circle. `end_chunk` reports an ending exactly when the turn is over.
-- When a turn is spent or left with more to print, the console passes to its waiter, or else is free. Outside a panic, a free, unpaused console with a backlog calls for the background task and is given to whoever asks. If nothing else runs meanwhile, the background task's loop ends with nothing left to print. It's still up to you to wake that task, and to have each turn go on or leave.
+- A waiter is only sent away by a more urgent context, a panic or a pause, or when nothing is left to print. A more urgent context does get the waiter's place, unless it's shut out by a panic or a pause, is on the owner's CPU, or might close a circle by waiting.
+- `end_chunk` reports an ending exactly when the turn is over.
+- When an owner uses up its allowance or leaves, and there's more to print, the console passes to its waiter, or else is free.
+- Outside a panic, a free, unpaused console with a backlog calls for the background task and is given to whoever asks. If nothing else runs meanwhile, the background task's loop ends with nothing left to print. It's still up to you to wake that task, and to have each turn go on or leave.
 
 **Pauses**
 - A console starts unpaused, and only `pause` and `resume` change that. Neither touches the records, another console or the backlog, so a resumed console carries on from the same byte, and reports exactly what it missed. Pausing a paused console, or resuming an unpaused one, changes nothing.
 - Nobody but a panic gets a turn on a paused console or waits for it, and it doesn't call for the background task. Outside a panic, no turn from before a pause begins another chunk on that console, even after it's resumed. In a panic, pausing and resuming end no turn or wait.
-- A console is quiet exactly when it's paused and no turn is sending on it. It then stays quiet, at the same byte, until it's resumed or a panic begins.
+- A console is quiet exactly when it's paused and no turn is sending on it. Outside a panic, it then stays quiet, at the same byte, until it's resumed.
 
 **Panics**
 - Once a panic has begun, no earlier turn begins another chunk, and no other context gets a turn or stores a record.
-- Whatever the others were doing, the first panic can store its message, seize any console and print to an end, and that message is the last thing that the device is given. So can a panic inside it, on the same CPU. That holds whatever its severity and the console's threshold, and even if the console is paused. This is for a panic that has stopped the other CPUs, and has less than 2^56 bytes to print. One that logs more than the log holds before it prints overwrites its own lines.
+- Whatever the others were doing, the first panic can store a message, seize any console and finish printing, and that message is the last thing that the device is given. So can a panic inside it, on the same CPU. No threshold or pause prevents that.
+- That proof is for a panic that has stopped the other CPUs, prints right after its message, and has less than 2^56 bytes to print. One that logs more than the log holds before it prints overwrites its own lines.
 
 **Safety**
 - No step that changes the log allocates or runs forever.
-- A valid call can't stop the program, even in a panic: every index, sum and line buffer is proved. The one exception is running out of tickets, after 2^56 messages or 2^56 turns on one console.
+- A valid call can't stop the program, even in a panic: every index, sum and line buffer is proved. The one exception is that it stops after 2^56 messages, or 2^56 turns on one console.
 
 **Checked at run time** is whether a call is valid, as each method's `require` says. A call stops the program if it names a console that doesn't exist, makes up a panic's context, seizes outside a panic, asks for an empty chunk, or begins a chunk or leaves while it's sending. `KernelLog.new` needs at least one slot, no more thresholds than consoles, and enough memory.
 
 **Not checked** is whether a Reservation or a Turn came from this log. One from another log can act for somebody else, and so commit their half-written record.
 
-**Only tested,** by examples and by random interleavings and scenarios: that `print` hands each chunk to your function, a whole panic that waits for a console, and all of the simulator, including its delays, which consoles a logger goes to, its pauses, the limits on its waits and its waking of the background task. The delays are compared with those from a second run that has no logging, except for a stretch that a panic cuts short. That storing a message and finding a line take no longer in a larger log is only tested too, by a log of 200,000 records where a search wouldn't finish. What's proved of `print` is proved for the functions that this package passes to it.
+**Only tested,** by examples and by random interleavings and scenarios:
+- That a panic gets its message out when it waits for a console, and doesn't seize it.
+- All of the simulator. Its delays are compared with those from a second run that has no logging, except for a stretch that a panic cuts short.
+- That storing a message and finding a line take no longer in a larger log. The test has 200,000 records, where a search wouldn't finish.
 
 On the machine that it was written on, bench/main.stet stores a 66-byte message in about 30 ns, and stores and prints one in about 90 ns. It simulates a million messages in 7 seconds.
