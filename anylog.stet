@@ -717,6 +717,9 @@ pub fn KernelLog.leave(edit self, turn: Turn) {
   @consoles[turn.console].duty.leave(turn.ticket)
 }
 
+// Ends a turn whose device has failed.
+pub fn KernelLog.give_up(edit self, turn: Turn) { @leave(turn) }
+
 // Takes a whole turn, for a caller that no other context can interrupt meanwhile. It does nothing
 // if it would have to wait, or if request_turn would give it no turn.
 pub fn KernelLog.print(edit self, console: Size, context: Context, send: fn([u8])) {

@@ -489,3 +489,72 @@ test "a pause ends neither a panic's wait nor its turn, and a resume lets nobody
   expect not log.is_quiet(port) and log.end_chunk(turn) is none
   expect log.start_sending(turn, 99) == "#1 stop\n"
 }
+
+// The task has sent two chunks of its line, and the third is in flight.
+fn KernelLog.begin_third_chunk(edit self) -> Turn {
+  @append(task, "brake not safe")
+  owner = @turn(0, :task)
+  for sent in ["#0 b", "rake"] {
+    expect @start_sending(owner, 4) == sent and @end_chunk(owner) is none
+  }
+
+  expect @start_sending(owner, 4) == " not"
+  owner
+}
+
+test "a chunk that's given up is left to the background task" {
+  var log = KernelLog.new(8, 32, [Allowances {}])
+  owner = log.begin_third_chunk()
+  log.give_up(owner)
+  expect log.begin_chunk(owner, 4) is :over and log.needs_background(port)
+  expect log.output(background) == " not safe\n" and log.counts(port) == (1, 0, 0)
+}
+
+test "a chunk that's given up passes to the waiter, and the old turn can't touch it again" {
+  var log = KernelLog.new(8, 32, [Allowances {}])
+  owner = log.begin_third_chunk()
+  waiter = log.turn(1, each(Urgency.task, :emergency))
+  log.give_up(owner)
+  expect not log.needs_background(port) and log.start_sending(waiter, 4) == " not"
+
+  log.give_up(owner)
+  expect log.end_chunk(owner) == :taken_over
+  expect log.is_sending(waiter) and log.chunk(waiter).utf8_lossy() == " not"
+  expect log.end_chunk(waiter) is none and log.start_sending(waiter, 99) == " safe\n"
+}
+
+test "giving up makes a paused console quiet, and a panic then has nothing to seize" {
+  var log = KernelLog.new(8, 32, [Allowances {}])
+  owner = log.begin_third_chunk()
+  log.pause(port)
+  expect not log.is_quiet(port)
+  log.give_up(owner)
+  expect log.is_quiet(port)
+  expect log.output(log.panic_on(1, "halt")) == " not safe\n#1 halt\n"
+}
+
+test "a turn can give up to a panic, and a panic can give up and ask again" {
+  var log = KernelLog.new(8, 32, [Allowances {}])
+  owner = log.begin_third_chunk()
+  context = log.panic_on(1, "halt")
+  turn = log.turn(1, :panic)
+  log.give_up(owner)
+  expect log.start_sending(turn, 4) == " not"
+
+  log.give_up(turn)
+  expect log.begin_chunk(turn, 4) is :over and not log.needs_background(port)
+  output = if each(false, true) { log.seize_and_print(context) } else { log.output(context) }
+  expect output == " not safe\n#1 halt\n"
+}
+
+test "a turn that has no chunk in flight just leaves when it gives up" {
+  var log = KernelLog.new(8, 32, [Allowances {}])
+  owner = log.begin_third_chunk()
+  waiter = log.turn(1, :task)
+  log.give_up(waiter)
+  expect log.begin_chunk(waiter, 4) is :over and log.chunk(owner).utf8_lossy() == " not"
+
+  expect log.end_chunk(owner) is none
+  log.give_up(owner)
+  expect log.needs_background(port) and log.output(background) == " safe\n"
+}
