@@ -15,6 +15,7 @@ pub type Event =
   | begin_chunk(Turn, Size)
   | end_chunk(Turn)
   | leave(Turn)
+  | give_up(Turn)
   | pause(Size)
   | resume(Size)
   | panic(Size)
@@ -48,6 +49,7 @@ fn apply(edit log: KernelLog, event: Event, watched: Turn) -> Size {
     }
     :end_chunk(turn) => _ = log.end_chunk(turn)
     :leave(turn) => log.leave(turn)
+    :give_up(turn) => log.give_up(turn)
     :pause(console) => log.pause(console)
     :resume(console) => log.resume(console)
     :panic(cpu) => _ = log.start_panic(cpu)
@@ -69,7 +71,7 @@ spec fn is_valid(log: KernelLog, event: Event) -> Bool {
     :reserve(context, _) | :append(context, _, _) => is_genuine(log, context)
     :request(console, context) => console < log.console_count() and is_genuine(log, context)
     :begin_chunk(turn, size) => log.has_issued(turn) and not log.is_sending(turn) and size >= 1
-    :end_chunk(turn) => log.has_issued(turn)
+    :end_chunk(turn) | :give_up(turn) => log.has_issued(turn)
     :leave(turn) => log.has_issued(turn) and not log.is_sending(turn)
     :pause(console) | :resume(console) => console < log.console_count()
     :seize(console, context) => {
@@ -160,6 +162,26 @@ pub fn pause_ends_turns(
   }
 
   true
+}
+
+// Whatever state the log is in, a device error loses no byte and doesn't leave its console stuck.
+pub fn failed_chunk_is_kept(edit log: KernelLog, console: Size, turn: Turn) {
+  proved require log.has_issued(turn), turn.is_on(console), log.is_sending(turn)
+  claim never panics
+  claim log.backlog(console) == old log.backlog(console)
+  claim (old log).chunk(turn).is_prefix_of(log.backlog(console))
+
+  // A download can begin, or somebody else can print at once, or a panic can ask for the console.
+  claim log.is_quiet(console) == log.is_paused(console)
+  claim if log.is_free(console) {
+    log.needs_background(console) or log.is_paused(console) or log.is_panicking()
+  } else {
+    any next: Turn {
+      next.is_on(console) and log.prints_alone(next) and not log.is_sending(next)
+    }
+  }
+
+  log.give_up(turn)
 }
 
 // Whatever state the log is in, a panic can store its message, and then take any console to print.

@@ -1,5 +1,5 @@
 // Several contexts take their steps in a random order, through the public calls alone. Any of them
-// may stall at any step. The rules are checked against what the devices were given.
+// may stall at any step, or give up its turn. The rules are checked against what the devices took.
 import anylog { Allowances, Closed, Context, KernelLog, Reservation, Severity, Turn, Urgency }
 import random { Rng }
 
@@ -14,6 +14,7 @@ type Printer {
   console: Size,
   sent: Int = 0,
   is_sending: Bool = false,
+  chunk_start: Size = 0,  // How much its device had taken before its latest chunk.
   has_met_pause: Bool = false,
 }
 
@@ -101,7 +102,7 @@ fn World.request(edit self, who: Int, console: Size) {
   if not takes_over and context.cpu == owner.context.cpu { expect turn is none }
 }
 
-fn World.step_printer(edit self, who: Int, max_size: Size, gives_up: Bool) {
+fn World.step_printer(edit self, who: Int, max_size: Size, leaves: Bool) {
   edit actor = @actors[who]
   edit printer = actor.printer else return
   if printer.is_sending {
@@ -115,7 +116,7 @@ fn World.step_printer(edit self, who: Int, max_size: Size, gives_up: Bool) {
     return
   }
 
-  if gives_up { @log.leave(printer.turn) }
+  if leaves { @log.leave(printer.turn) }
   step = @log.begin_chunk(printer.turn, max_size)
   if printer.has_met_pause { expect step is :over }
   match step {
@@ -123,12 +124,24 @@ fn World.step_printer(edit self, who: Int, max_size: Size, gives_up: Bool) {
     :over => actor.printer = none
     :send => {
       chunk = @log.chunk(printer.turn)
+      printer.chunk_start = @devices[printer.console].size
       @devices[printer.console].extend(chunk)
       printer.sent += chunk.size
       printer.is_sending = true
       expect 1 <= chunk.size <= max_size and printer.sent <= limits[Int(actor.context.urgency)]
     }
   }
+}
+
+// The device takes none of a chunk that's given up. The actor may still try to use its old turn.
+fn World.give_up(edit self, who: Int) {
+  edit printer = @actors[who].printer else return
+  @log.give_up(printer.turn)
+  if replace(edit printer.is_sending, false) {
+    @devices[printer.console].truncate(printer.chunk_start)
+  }
+
+  expect @log.begin_chunk(printer.turn, 1) is :over
 }
 
 fn World.pause(edit self, console: Size) {
@@ -163,6 +176,7 @@ fn World.shuffle(edit self, seed: u64, steps: Int) {
   var rng = random.new(seed)
   writing_odds = 2 + rng.below(20)
   pausing_percent = [0, 0, 3, 20][rng.below(4)]
+  failing_percent = [0, 0, 5, 30][rng.below(4)]
   for step in 0..steps {
     if rng.below(100) < pausing_percent { @pause_or_resume(edit rng) }
     who = rng.below(@actors.size)
@@ -170,6 +184,8 @@ fn World.shuffle(edit self, seed: u64, steps: Int) {
       @step_writer(who, rng.below(8) == 0, Severity.all[rng.below(4)])
     } else if @actors[who].printer is none {
       @request(who, rng.below(console_count))
+    } else if rng.below(100) < failing_percent {
+      @give_up(who)
     } else {
       @step_printer(who, 1 + rng.below(12), rng.below(8) == 0)
     }
@@ -361,6 +377,8 @@ test "a panic gets through while the others go on trying" (
   panicker = world.start_panic(rng.below(3))
   for _ in 0..rng.below(120) {
     if rng.below(8) == 0 { world.pause_or_resume(edit rng) }
+    if rng.below(8) == 0 { world.give_up(rng.below(panicker)) }
+    if rng.below(16) == 0 { world.give_up(panicker) }
     if rng.below(3) > 0 {
       world.step_shut_out(rng.below(panicker))
     } else if world.actors[panicker].printer is not none {
