@@ -20,6 +20,7 @@
 14. Storing a message, and finding a console's next line, take no longer in a larger log, however many records are skipped.
 15. A console that's resumed carries on from the same byte. It repeats nothing, and reports exactly what it missed meanwhile.
 16. No task or interrupt ever waits for a paused console.
+17. A chunk that's given up loses no byte, and never leaves its console stuck.
 
 ## Other rules
 - An allowance is a number of bytes on one console, and a logger takes one turn on each console that wants its message.
@@ -46,9 +47,10 @@
 - A context that lands on its own CPU's owner in the middle of a chunk can't wait for it. Unless it's a panic, it leaves its record to be printed later.
 - Consoles start unpaused. Pausing a paused one, or resuming an unpaused one, does nothing. Neither call waits or needs a context.
 - A paused console gives a turn to nobody but a panic, and doesn't call for the background task. It wants, needs, skips and misses records just as one that nobody has got round to.
-- Pausing sends the console's waiter away, and ends its owner's turn. If a chunk is in flight, the turn ends with that chunk, as "taken over", or as "caught up" if nothing is left. Resuming brings neither turn back.
+- Pausing sends the console's waiter away, and ends its owner's turn. If a chunk is in flight, the turn ends when that's given up or has gone out, and then as "taken over", or as "caught up" if nothing is left. Resuming brings neither turn back.
 - A console is *quiet* when it's paused and has no chunk in flight.
 - A panic doesn't resume a console, which is still quiet between the panic's chunks. During a panic, pausing and resuming only change whether a console is paused, and end none of the panic's turns or waits.
+- A line whose chunk is given up stays begun, so it counts as printed once, and is finished even if its record is overwritten.
 - A Reservation or a Turn only means something to the log that gave it out, and keeping it with that log is the caller's job.
 - In the simulator, a logger asks for a turn only on the consoles that want its message, whether or not it got a slot. It doesn't wake the others' background tasks either.
 - In the simulator, only `:log_at` gives a severity. A `:log`, an `:emergency` and a `:panic` are info, and so have no mark.

@@ -12,6 +12,7 @@ In the demo, a truck's steering task logs one line to a 9600 baud port just befo
 - **Each console** has its own position, and skips the records below its threshold. It prints `** missed 2 records, 3 in all **` if it loses any that it wanted.
 - **Whoever logs takes a turn** at printing, of at most their allowance in bytes. Then the console passes to a logger that's waiting, or is left to a background task. The next owner carries on from the same byte.
 - **A more urgent context takes over** at a safe point, which is any moment between two chunks. From least to most urgent, they are `:background`, `:task`, `:interrupt`, `:emergency` and `:panic`. All interrupts and NMIs are equally urgent, so one that can't wait should raise an emergency.
+- **A turn can give up** if its device fails. Its chunk counts as not sent, and is left to whoever prints next.
 - **A console can be paused** while its wire is borrowed. It then gives no turn, even to an emergency, and carries on from the same byte when it's resumed.
 - **A panic** shuts out everyone else and has no allowance. As a last resort it can seize a console in the middle of a chunk, and then prints that line again. It prints on a paused console too.
 
@@ -61,6 +62,53 @@ the task sent 16 bytes
 Put a limit on how long you try again after `:wait`, and then `leave`. An owner that has hung, or is held up by an interrupt, keeps its console meanwhile. This matters most in a panic.
 
 To panic, get a context from `start_panic(cpu)`, log with it, and request a turn on each console. If one still `has_backlog` after that, stop the other CPUs and get its turn from `seize`. Print like this after each message, since a panic's own lines can be overwritten when the log fills up.
+
+## When a device fails
+A turn can't `leave` in the middle of a chunk, and `end_chunk` would say that the chunk went out. So call `give_up`. The turn is then over, and the console passes on as it does when an owner leaves.
+
+```stet
+import truck/anylog { Allowances, Context, KernelLog }
+
+type DeviceError {}
+
+// This one fails once it has taken eight bytes.
+fn send(edit uart: List<u8>, bytes: [u8]) {
+  if uart.size >= 8 { fail DeviceError {} }
+  uart.extend(bytes)
+}
+
+fn main() {
+  var log = KernelLog.new(8, 120, [Allowances {}]), uart = List<u8>()
+  task = Context { cpu: 0, urgency: :task }
+  log.append(task, "brake not safe")
+  turn = log.request_turn(0, task) else return
+  while log.begin_chunk(turn, 4) is :send {
+    send(edit uart, log.chunk(turn)) catch _ {
+      log.give_up(turn)
+      break
+    }
+
+    log.end_chunk(turn)
+  }
+
+  Console.print(uart.utf8_lossy())
+
+  // The device works again by the time that the background task runs.
+  while log.needs_background(0) {
+    log.print(0, Context { cpu: 0, urgency: :background }, bytes => uart.extend(bytes))
+  }
+
+  Console.print(uart.utf8_lossy().trim_end())
+}
+```
+```text
+#0 brake
+#0 brake not safe
+```
+
+Whoever prints next begins at the chunk's first byte, so **a device that took part of the chunk gets that part again.** A turn with no chunk in flight that gives up just leaves, and one that's already over changes nothing. It works on a paused console and in a panic too, though a panic that gives up has to ask for another turn itself.
+
+The log doesn't remember the error, so a background task that keeps giving up keeps being called for. Have it sleep between tries, or pause the console. `print` can't give up, so take the turn step by step on a device that can fail.
 
 ## A slow console beside a fast one
 Here the flight recorder takes everything, and the 9600 baud port only what's at least a warning. The chatter costs the port nothing, and overwrites older chatter before it would a warning that's still needed.
@@ -196,7 +244,8 @@ The claims are beside the code, and proved.stet has those about several calls. T
 **What a console prints**
 - Each chunk is the next bytes of the console's backlog: the rest of its line, a report of exactly what it has missed, and then the line of each stored record that it wants, in order and with its mark. So a half-written record is never printed, and a line that's begun is finished even if its record is overwritten.
 - No text can put a newline in its line, or any other ASCII control byte but tab. Bytes above 0x7f are printed as they are, even Unicode's own controls.
-- Nothing is repeated unless a console is seized with a chunk in flight. Then it says that it was cut off, and prints that line again, with any report that was in front of it.
+- A chunk that's given up stays at the front of the backlog, so none of its bytes are lost.
+- Nothing else is repeated unless a console is seized with a chunk in flight. Then it says that it was cut off, and prints that line again, with any report that was in front of it.
 - A console wants exactly the messages that are at least as severe as its threshold, and all those from an emergency or a panic. Any other message adds one to its count of skipped records, and doesn't give it a backlog.
 - Once a console has caught up, its counts of printed and missed records add up to all the messages that it wanted. With the skipped ones, they add up to all that were logged.
 - No count includes a message that's still being written, or one that was refused because of somebody else's panic.
@@ -207,8 +256,9 @@ The claims are beside the code, and proved.stet has those about several calls. T
 - Nobody waits for a context on their own CPU, or for a more urgent one, and CPUs never wait for each other in a circle, however many consoles the log has.
 - A waiter is only sent away by a more urgent context, a panic or a pause, or when nothing is left to print. A more urgent context does get the waiter's place, unless it's shut out by a panic or a pause, is on the owner's CPU, or might close a circle by waiting.
 - `end_chunk` reports an ending exactly when the turn is over.
-- When an owner uses up its allowance or leaves, and there's more to print, the console passes to its waiter, or else is free.
-- Outside a panic, a free, unpaused console with a backlog calls for the background task and is given to whoever asks. If nothing else runs meanwhile, the background task's loop ends with nothing left to print. It's still up to you to wake that task, and to have each turn go on or leave.
+- When an owner uses up its allowance, leaves or gives up, and there's more to print, the console passes to its waiter, or else is free.
+- Any turn can give up at any time, and is then over. An owner that does leaves no chunk in flight, so a paused console is quiet. Anybody else who does disturbs neither the owner nor its chunk.
+- Outside a panic, a free, unpaused console with a backlog calls for the background task and is given to whoever asks. If nothing else runs meanwhile, the background task's loop ends with nothing left to print. It's still up to you to wake that task, and to have each turn go on, leave or give up.
 
 **Pauses**
 - A console starts unpaused, and only `pause` and `resume` change that. Neither touches the records, another console or the backlog, so a resumed console carries on from the same byte, and reports exactly what it missed. Pausing a paused console, or resuming an unpaused one, changes nothing.

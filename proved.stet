@@ -173,12 +173,10 @@ pub fn failed_chunk_is_kept(edit log: KernelLog, console: Size, turn: Turn) {
 
   // A download can begin, or somebody else can print at once, or a panic can ask for the console.
   claim log.is_quiet(console) == log.is_paused(console)
-  claim if log.is_free(console) {
-    log.needs_background(console) or log.is_paused(console) or log.is_panicking()
+  claim if log.owner(console) is some(next) {
+    next != turn and log.prints_alone(next) and not log.is_sending(next)
   } else {
-    any next: Turn {
-      next.is_on(console) and log.prints_alone(next) and not log.is_sending(next)
-    }
+    log.needs_background(console) or log.is_paused(console) or log.is_panicking()
   }
 
   log.give_up(turn)

@@ -218,6 +218,13 @@ pub fn Duty.leave(edit self, ticket: Size) {
   if @is_owner(ticket) { @owner = @waiter.take() } else if @is_waiter(ticket) { @waiter = none }
 }
 
+// Leaves, and drops the turn's chunk if it has one in flight.
+pub fn Duty.give_up(edit self, ticket: Size) {
+  if not @is_sending(ticket) { return @leave(ticket) }
+  @in_flight = 0
+  @owner = @waiter.take()
+}
+
 // Sends the waiter away, if the owner that it's waiting for is on this CPU.
 pub fn Duty.dismiss_waiter_for(edit self, cpu: Size) {
   if @waiter_for(cpu) is not none { @waiter = none }
