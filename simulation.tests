@@ -540,3 +540,30 @@ test "a panic prints on a console that was paused partway through a line" {
   expect outcome.consoles[0].lines
     == [Line { time: 18ms, text: "#0 abcdefgh" }, Line { time: 26ms, text: "#1 halt" }]
 }
+
+// The port and the settings have their defaults.
+fn on_plain_port(cpus: Count, jobs: [Job]) -> Scenario {
+  Scenario { cpus, consoles: [Device { name: "port", byte_time: 1ms }], jobs: copy jobs }
+}
+
+// Without the panic, a's work would end at 110.005 ms, and b's at 111.005 ms.
+fn with_panic_at(start: Span) -> Scenario {
+  on_plain_port(cpus: 2, jobs: [
+    Job { name: "a", actions: [:log("x".repeat(56)), :work(50ms)] },
+    Job { name: "b", start: 61ms, actions: [:work(1ms)] },
+    Job { name: "p", cpu: 1, start, actions: [:panic("halt")] },
+  ])
+}
+
+test "a run says which jobs a panic cut short, and keeps their figures" {
+  outcome = run(with_panic_at(110ms))
+  expect outcome.delays.map(delay => delay.total) == [60005us, 0s, 8005us]
+  expect outcome.text().ends_with(
+    "{outcome.delays_table()}Cut short by the panic: a, b\n\nEnded at 118.005 ms in a panic by p."
+  )
+}
+
+test "a panic cuts short no job that has already ended" {
+  outcome = run(with_panic_at(120ms))
+  expect outcome.delays[1].total == 49005us and not outcome.text().contains("Cut short")
+}
