@@ -1,7 +1,7 @@
 // Checks the delays of random computers against their definition. Each stretch, from a job's waking
 // to its next sleep or its end, is timed in the run and then in another one that has no logging.
 import random { Rng }
-import simulation { Action, Allowances, Delay, Device, Job, Kind, Scenario }
+import simulation { Action, Allowances, Delay, Device, Job, Kind, Run, Scenario }
 
 // Every time is a few whole milliseconds, or none, so that things often happen at the same moment.
 fn random_scenario(edit rng: Rng) -> Scenario {
@@ -142,4 +142,44 @@ test "where nobody logs, nobody is delayed" (seed: u64) {
   }
 
   expect simulation.run(scenario).delays == scenario.jobs.map(job => Delay { name: job.name })
+}
+
+fn named_as_cut_short(outcome: Run) -> List<Text> {
+  for line in outcome.text().lines() {
+    names = line.strip_prefix("Cut short by the panic: ") else continue
+    return names.split_text(", ").map(name => copy name)
+  }
+
+  []
+}
+
+test "a delay is complete unless the run says that a panic cut it short" (seed: u64) {
+  var rng = random.new(seed)
+  calm = random_scenario(edit rng)
+  culprit = rng.below(calm.jobs.size)
+  moment = time_after(calm, culprit, calm.jobs[culprit].actions.size)
+  var scenario = copy calm
+  scenario.jobs[culprit].actions.push(:panic("halt"))
+  outcome = simulation.run(scenario)
+  named = named_as_cut_short(outcome)
+  expect named.is_sorted() and not named.has(scenario.jobs[culprit].name)
+  expect named_as_cut_short(simulation.run(calm)) == []
+
+  // A stretch that ends just as the panic comes may count either way. So may one that begins then
+  // after a sleep of no time.
+  stretches = timed_stretches(calm)
+  for id, delay in outcome.delays {
+    if id == culprit { continue }
+    begun = stretches.filter(stretch => stretch.id == id and stretch.start <= moment)
+    if named.has(delay.name) {
+      expect begun.any(stretch => stretch.end >= moment)
+    } else {
+      woken = begun.filter(stretch => stretch.order < [moment.ms(), 1].list())
+      expect woken.all(stretch => stretch.end <= moment)
+      expect_losses(
+        delay,
+        begun.filter(stretch => stretch.end <= moment).map(stretch => stretch.lost),
+      )
+    }
+  }
 }
