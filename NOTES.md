@@ -21,6 +21,7 @@
 15. A console that's resumed carries on from the same byte. It repeats nothing, and reports exactly what it missed meanwhile.
 16. No task or interrupt ever waits for a paused console.
 17. A chunk that's given up loses no byte, and never leaves its console stuck.
+18. A run's text hides no delay that was cut short.
 
 ## Other rules
 - An allowance is a number of bytes on one console, and a logger takes one turn on each console that wants its message.
@@ -57,6 +58,7 @@
 - A run's text has `Skipped: 5` after a console's lines, unless the count is 0.
 - In the simulator, a job that wakes just as another's work is done can still preempt it. That goes for the run without logging too, which delays are measured against.
 - A panicking job's last stretch ends when its panic has printed, and would have ended when it got to the panic. That earlier panic isn't taken to stop anybody else's work.
+- A panic cuts short every other job that's awake, even one that hasn't begun to run or was about to end at that same moment. It doesn't cut short one that's asleep or hasn't started, whatever actions it has left.
 - In the simulator, the limit on a wait goes by the message's urgency, and not the job's kind. It starts again for each message and each console.
 - In the simulator, pausing and resuming take no time. A job that resumes a console takes no turn for that, but wakes its background task if that's called for, even if the console wasn't paused.
 - A run may end with a console still paused. Its output then leaves out any line that it's partway through, and its count of missed records leaves out any that it hasn't begun to report.

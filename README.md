@@ -228,7 +228,7 @@ A job is a `:task`, an `:interrupt(level)` or an `:nmi`, and its actions are `:w
 
 A scenario's `urgent_patience` limits each wait of an emergency or a panic, and its `patience` limits everybody else's. Both are 100 ms by default. Keep `urgent_patience` longer than a chunk takes, or an emergency may leave before it can take over, and a panic may cut a line off.
 
-A *stretch* is the time from a job's waking to its next sleep, or its end. Its delay is how much later it ends than it would if logging took no time, while every job woke at the same moments and in the same order, did the same work, and was scheduled by the same rules. "Total" is the sum of those delays, and "worst" is the largest. "Held up" is what's left of the total after the job's own storing, waiting and printing. A stretch that another job's panic cuts short is charged for its CPU's logging from its waking until the panic.
+A *stretch* is the time from a job's waking to its next sleep, or its end. Its delay is how much later it ends than it would if logging took no time, while every job woke at the same moments and in the same order, did the same work, and was scheduled by the same rules. "Total" is the sum of those delays, and "worst" is the largest. "Held up" is what's left of the total after the job's own storing, waiting and printing. A stretch that another job's panic cuts short is charged for its CPU's logging from its waking until the panic. **That job's figures may be too low,** so its delay `is_cut_short`, and the table is followed by a line such as `Cut short by the panic: a, b`.
 
 ## What's proved, and what's tested
 The claims are beside the code, and proved.stet has those about several calls. They hold for any order of steps, as long as no two steps overlap. A console *needs* a record that it wants and hasn't begun to print, and its *backlog* is all that it has left to print.

@@ -105,7 +105,7 @@ test "a stretch that a panic cuts short adds to the job's earlier ones" {
   ]))
 
   // It waits for a's first line from 5 to 8 ms, and for its second from 13 to 18 ms.
-  expect outcome.delays[1] == Delay { name: "b", total: 8ms, worst: 5ms }
+  expect outcome.delays[1] == Delay { name: "b", total: 8ms, worst: 5ms, is_cut_short: true }
 }
 
 test "a slow console misses records that a fast one prints" {
@@ -558,6 +558,7 @@ fn with_panic_at(start: Span) -> Scenario {
 test "a run says which jobs a panic cut short, and keeps their figures" {
   outcome = run(with_panic_at(110ms))
   expect outcome.delays.map(delay => delay.total) == [60005us, 0s, 8005us]
+  expect outcome.delays.map(delay => delay.is_cut_short) == [true, true, false]
   expect outcome.text().ends_with(
     "{outcome.delays_table()}Cut short by the panic: a, b\n\nEnded at 118.005 ms in a panic by p."
   )

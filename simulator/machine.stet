@@ -207,6 +207,7 @@ fn Machine.cut_short(edit self, id: Size) {
   edit runner = @runners[id]
   woke_at = runner.woke_at.take() else return
   runner.delay.charge(@cpus[runner.context.cpu].logging_time - woke_at)
+  runner.delay.is_cut_short = true
 }
 
 // What a context does

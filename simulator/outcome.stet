@@ -29,6 +29,9 @@ pub data Delay {
 
   // The most that it lost in one stretch.
   worst: Duration = 0s,
+
+  // Another job's panic cut one of its stretches short, so these figures may be too low.
+  is_cut_short: Bool = false,
 }
 
 internal fn Delay.charge(edit self, lost: Duration) {
@@ -56,7 +59,7 @@ pub fn Run.text(self) -> Text {
     sections.push("Turns on {output.name}\n{output.turns_table()}")
   }
 
-  sections.push("Delays in ms\n{@delays_table()}")
+  sections.push("Delays in ms\n{@delays_table()}{@cut_short_line()}")
   cause = if @panicked is some(name) { " in a panic by {name}" } else { "" }
   sections.push("Ended at {milliseconds(@elapsed)} ms{cause}.")
   sections.join("\n")
@@ -91,6 +94,11 @@ pub fn Run.delays_table(self) -> Text {
 
   header: List<Text> = ["job", "storing", "waiting", "printing", "held up", "total", "worst"]
   table_of(header, rows, [:left, :right, :right, :right, :right, :right, :right])
+}
+
+fn Run.cut_short_line(self) -> Text {
+  names = @delays.filter(delay => delay.is_cut_short).map(delay => delay.name)
+  if names.is_empty() { "" } else { "Cut short by the panic: {names.join(", ")}\n" }
 }
 
 fn table_of(header: List<Text>, rows: List<List<Text>>, alignments: [unicode.Align]) -> Text {
