@@ -568,3 +568,29 @@ test "a panic cuts short no job that has already ended" {
   outcome = run(with_panic_at(120ms))
   expect outcome.delays[1].total == 49005us and not outcome.text().contains("Cut short")
 }
+
+fn with_two_slots(actions: List<Action>) -> Scenario {
+  Scenario { ..on_plain_port(cpus: 1, jobs: [Job { name: "a", actions }]), capacity: 2 }
+}
+
+test "a run says that a console is still paused, unless it was resumed" {
+  var actions: List<Action> = [:pause(0), :log("a"), :log("b"), :emergency("skid")]
+  paused = run(with_two_slots(actions))
+  expect paused.consoles[0].lines == []
+  expect paused.text().starts_with("Console port\nms  line\nStill paused, with more to print.\n\n")
+
+  actions.push(:resume(0))
+  resumed = run(with_two_slots(actions))
+  expect texts(resumed.consoles[0]) == ["** missed 1 record, 1 in all **", "#1 b", "#2 skid"]
+  expect not resumed.text().contains("pause")
+}
+
+test "a paused console has no more to print if it skipped the message" {
+  scenario = Scenario { ..with_two_slots([:pause(0), :log_at(:debug, "a")]), consoles: [port] }
+  expect run(scenario).text().starts_with("Console port\nms  line\nSkipped: 1\nStill paused.\n\n")
+}
+
+test "a console is still paused after a panic has printed on it" {
+  outcome = run(with_two_slots([:pause(0), :log("a"), :panic("halt")]))
+  expect outcome.text().contains("  #1 halt\nStill paused.\n\nTurns on port\n")
+}
