@@ -256,3 +256,32 @@ test "a download has the wire to itself once a chunk's time has passed" (seed: u
   expect not output.lines.any(line => quiet_at < line.time < start + span)
   expect accounted_for(output, device, scenario.jobs) == scenario.jobs.flat_map(messages).size
 }
+
+test "a run's text says which consoles are paused, and which a resume would get more from" (
+  seed: u64,
+) {
+  var rng = random.new(seed)
+  var scenario = random_scenario(edit rng), actions = List<Action>()
+  var is_paused = List.filled(scenario.consoles.size, false)
+  for _ in 0..rng.below(6) {
+    console = rng.below(scenario.consoles.size)
+    is_paused[console] = rng.below(3) > 0
+    actions.push(:sleep(rng.below(900) * 1us))
+    actions.push(if is_paused[console] { :pause(console) } else { :resume(console) })
+  }
+
+  scenario.jobs.push(Job { name: "download", actions })
+  outcome = simulation.run(scenario)
+  resumes = List.filled_by(scenario.consoles.size, console => Action.resume(console))
+  scenario.jobs.push(Job { name: "later", start: 1h, actions: resumes })
+  resumed = simulation.run(scenario)
+
+  text = outcome.text()
+  sections = text.split_text("\n\n").filter(section => section.starts_with("Console "))
+  for console, output in outcome.consoles {
+    has_more = resumed.consoles[console].lines.size > output.lines.size
+    expect sections[console].ends_with("\nStill paused, with more to print.") == has_more
+    expect sections[console].ends_with("\nStill paused.") == (is_paused[console] and not has_more)
+    expect sections[console].count("paused") == Int(is_paused[console])
+  }
+}
