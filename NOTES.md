@@ -21,7 +21,7 @@
 15. A console that's resumed carries on from the same byte. It repeats nothing, and reports exactly what it missed meanwhile.
 16. No task or interrupt ever waits for a paused console.
 17. A chunk that's given up loses no byte, and never leaves its console stuck.
-18. A run's text hides no delay that was cut short.
+18. A run's text hides no console that's still paused, and no delay that was cut short.
 
 ## Other rules
 - An allowance is a number of bytes on one console, and a logger takes one turn on each console that wants its message.
@@ -61,5 +61,5 @@
 - A panic cuts short every other job that's awake, even one that hasn't begun to run or was about to end at that same moment. It doesn't cut short one that's asleep or hasn't started, whatever actions it has left.
 - In the simulator, the limit on a wait goes by the message's urgency, and not the job's kind. It starts again for each message and each console.
 - In the simulator, pausing and resuming take no time. A job that resumes a console takes no turn for that, but wakes its background task if that's called for, even if the console wasn't paused.
-- A run may end with a console still paused. Its output then leaves out any line that it's partway through, and its count of missed records leaves out any that it hasn't begun to report.
+- A run may end with a console still paused. Its output then leaves out any line that it's partway through, and its count of missed records leaves out any that it hasn't begun to report. Either of those counts as more to print.
 - A scenario in which a job pauses or resumes a console that it doesn't have is refused, even if the job would never get that far.

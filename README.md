@@ -224,7 +224,7 @@ abs       0.005    1.000    22.000    0.000  23.005  23.005
 
 Ended at 28.005 ms.
 ```
-A job is a `:task`, an `:interrupt(level)` or an `:nmi`, and its actions are `:work`, `:sleep`, `:log`, `:log_at(severity, text)`, `:emergency`, `:panic`, `:pause(console)` and `:resume(console)`. A device can have a `threshold`, and if it skips any records, a line such as `Skipped: 5` follows its own. The same figures are in `run.consoles` and `run.delays`. simulator/scenario.stet lists the settings. `run` fails with `NoSuchCpu` or `NoSuchConsole` if the scenario names one that it doesn't have.
+A job is a `:task`, an `:interrupt(level)` or an `:nmi`, and its actions are `:work`, `:sleep`, `:log`, `:log_at(severity, text)`, `:emergency`, `:panic`, `:pause(console)` and `:resume(console)`. A device can have a `threshold`, and if it skips any records, a line such as `Skipped: 5` follows its own. If it ends the run paused, next comes `Still paused.`, or `Still paused, with more to print.` if it has a backlog. The same figures are in `run.consoles` and `run.delays`. simulator/scenario.stet lists the settings. `run` fails with `NoSuchCpu` or `NoSuchConsole` if the scenario names one that it doesn't have.
 
 A scenario's `urgent_patience` limits each wait of an emergency or a panic, and its `patience` limits everybody else's. Both are 100 ms by default. Keep `urgent_patience` longer than a chunk takes, or an emergency may leave before it can take over, and a panic may cut a line off.
 

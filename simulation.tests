@@ -495,7 +495,8 @@ test "a pause ends another CPU's turn with its chunk, and the line goes on after
 test "a run may end with a console still paused" {
   jobs = [Job { name: "a", actions: [:pause(0), :log("a")] }]
   outcome = run(Scenario { ..with_instant_storing(jobs), cpus: 1, capacity: 8 })
-  expect outcome.elapsed == 0s and outcome.consoles == [Output { name: "serial" }]
+  expect outcome.elapsed == 0s
+  expect outcome.consoles == [Output { name: "serial", is_paused: true, has_backlog: true }]
 }
 
 test "a scenario can't name a console that it lacks" {

@@ -63,6 +63,8 @@ pub fn run(scenario: Scenario) -> Run {
         ..machine.screens[console].output,
         missed: machine.log.missed(console),
         skipped: machine.log.skipped(console),
+        is_paused: machine.log.is_paused(console),
+        has_backlog: machine.log.has_backlog(console),
       }
     }),
     delays: machine.runners[..scenario.jobs.size].map(runner => runner.delay),

@@ -14,6 +14,10 @@ pub data Output {
   turns: List<TurnTaken> = [],
   missed: Size = 0,
   skipped: Size = 0,
+
+  // These are as of the run's end, when only a paused console can have a backlog.
+  is_paused: Bool = false,
+  has_backlog: Bool = false,
 }
 
 // The time that logging cost a job.
@@ -55,7 +59,7 @@ pub fn Run.text(self) -> Text {
   var sections = List<Text>()
   for output in @consoles {
     skipped = if output.skipped > 0 { "Skipped: {output.skipped}\n" } else { "" }
-    sections.push("Console {output.name}\n{output.lines_table()}{skipped}")
+    sections.push("Console {output.name}\n{output.lines_table()}{skipped}{output.paused_line()}")
     sections.push("Turns on {output.name}\n{output.turns_table()}")
   }
 
@@ -68,6 +72,11 @@ pub fn Run.text(self) -> Text {
 pub fn Output.lines_table(self) -> Text {
   rows = @lines.map(line => [milliseconds(line.time), line.text].list())
   table_of(["ms", "line"], rows, [:right])
+}
+
+fn Output.paused_line(self) -> Str {
+  if not @is_paused { return "" }
+  if @has_backlog { "Still paused, with more to print.\n" } else { "Still paused.\n" }
 }
 
 pub fn Output.turns_table(self) -> Text {

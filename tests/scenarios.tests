@@ -280,6 +280,7 @@ test "a run's text says which consoles are paused, and which a resume would get 
   sections = text.split_text("\n\n").filter(section => section.starts_with("Console "))
   for console, output in outcome.consoles {
     has_more = resumed.consoles[console].lines.size > output.lines.size
+    expect (output.is_paused, output.has_backlog) == (is_paused[console], has_more)
     expect sections[console].ends_with("\nStill paused, with more to print.") == has_more
     expect sections[console].ends_with("\nStill paused.") == (is_paused[console] and not has_more)
     expect sections[console].count("paused") == Int(is_paused[console])
