@@ -595,3 +595,11 @@ test "a console is still paused after a panic has printed on it" {
   outcome = run(with_two_slots([:pause(0), :log("a"), :panic("halt")]))
   expect outcome.text().contains("  #1 halt\nStill paused.\n\nTurns on port\n")
 }
+
+test "a run's text keeps a tab, and shows the code of a character that's unsafe to print" {
+  actions: List<Action> = [:log("rpm\t1450"), :log("a\u{200f}b"), :log("c\u{9b}d")]
+  outcome = run(on_plain_port(cpus: 1, jobs: [Job { name: "a", actions }]))
+  expect texts(outcome.consoles[0]) == ["#0 rpm\t1450", "#1 a\u{200f}b", "#2 c\u{9b}d"]
+  expect outcome.text().lines()[1..5]
+    == ["    ms  line", "12.005  #0 rpm\t1450", `21.010  #1 a\u{200f}b`, `29.015  #2 c\u{9b}d`]
+}
