@@ -1,3 +1,5 @@
+import unicode
+
 const serial = Device {
   name: "serial",
   byte_time: 1ms,
@@ -602,4 +604,21 @@ test "a run's text keeps a tab, and shows the code of a character that's unsafe 
   expect texts(outcome.consoles[0]) == ["#0 rpm\t1450", "#1 a\u{200f}b", "#2 c\u{9b}d"]
   expect outcome.text().lines()[1..5]
     == ["    ms  line", "12.005  #0 rpm\t1450", `21.010  #1 a\u{200f}b`, `29.015  #2 c\u{9b}d`]
+}
+
+// A table leaves a character as it is unless that's unsafe.
+fn is_safe_in_table(text: Text) -> Bool { unicode.format_table([[text].list()], []) == "{text}\n" }
+
+test "a run's text shows every character of a line, as itself or else by its code" {
+  var sent = "", shown = ""
+  for code in 0..=0x10ffff {
+    character = Char.of(u32(code)) else continue
+    sent.push_char(character)
+    is_kept = character == '\t' or is_safe_in_table("{character}")
+    shown.add(if is_kept { "{character}" } else { "\\u\{{code.hex(1)}}" })
+  }
+
+  output = Output { name: "port", lines: [Line { time: 1ms, text: sent }] }
+  text = Run { consoles: [output], delays: [], elapsed: 1ms }.text()
+  expect text.starts_with("Console port\n   ms  line\n1.000  {shown}\n\n")
 }
