@@ -21,7 +21,7 @@
 15. A console that's resumed carries on from the same byte. It repeats nothing, and reports exactly what it missed meanwhile.
 16. No task or interrupt ever waits for a paused console.
 17. A chunk that's given up loses no byte, and never leaves its console stuck.
-18. A run's text hides no console that's still paused, and no delay that was cut short.
+18. A run's text hides no character of a line, no console that's still paused, and no delay that was cut short.
 
 ## Other rules
 - An allowance is a number of bytes on one console, and a logger takes one turn on each console that wants its message.
@@ -56,6 +56,7 @@
 - In the simulator, a logger asks for a turn only on the consoles that want its message, whether or not it got a slot. It doesn't wake the others' background tasks either.
 - In the simulator, only `:log_at` gives a severity. A `:log`, an `:emergency` and a `:panic` are info, and so have no mark.
 - A run's text has `Skipped: 5` after a console's lines, unless the count is 0.
+- The characters that a run's text shows by their codes are those that are `is_unsafe_to_print`, apart from tab. That goes for a console's lines, and for the names of the jobs that were cut short. `\` is shown as it is, so a message can look like a code.
 - In the simulator, a job that wakes just as another's work is done can still preempt it. That goes for the run without logging too, which delays are measured against.
 - A panicking job's last stretch ends when its panic has printed, and would have ended when it got to the panic. That earlier panic isn't taken to stop anybody else's work.
 - A panic cuts short every other job that's awake, even one that hasn't begun to run or was about to end at that same moment. It doesn't cut short one that's asleep or hasn't started, whatever actions it has left.

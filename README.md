@@ -226,6 +226,8 @@ Ended at 28.005 ms.
 ```
 A job is a `:task`, an `:interrupt(level)` or an `:nmi`, and its actions are `:work`, `:sleep`, `:log`, `:log_at(severity, text)`, `:emergency`, `:panic`, `:pause(console)` and `:resume(console)`. A device can have a `threshold`, and if it skips any records, a line such as `Skipped: 5` follows its own. If it ends the run paused, next comes `Still paused.`, or `Still paused, with more to print.` if it has a backlog. The same figures are in `run.consoles` and `run.delays`. simulator/scenario.stet lists the settings. `run` fails with `NoSuchCpu` or `NoSuchConsole` if the scenario names one that it doesn't have.
 
+In a console's lines, the run's text keeps a tab, and shows any other character that's unsafe to print by its code, as `\u{9b}` or `\u{200f}`. A console's `lines` have the characters themselves.
+
 A scenario's `urgent_patience` limits each wait of an emergency or a panic, and its `patience` limits everybody else's. Both are 100 ms by default. Keep `urgent_patience` longer than a chunk takes, or an emergency may leave before it can take over, and a panic may cut a line off.
 
 A *stretch* is the time from a job's waking to its next sleep, or its end. Its delay is how much later it ends than it would if logging took no time, while every job woke at the same moments and in the same order, did the same work, and was scheduled by the same rules. "Total" is the sum of those delays, and "worst" is the largest. "Held up" is what's left of the total after the job's own storing, waiting and printing. A stretch that another job's panic cuts short is charged for its CPU's logging from its waking until the panic. **That job's figures may be too low,** so its delay `is_cut_short`, and the table is followed by a line such as `Cut short by the panic: a, b`.

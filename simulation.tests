@@ -622,3 +622,9 @@ test "a run's text shows every character of a line, as itself or else by its cod
   text = Run { consoles: [output], delays: [], elapsed: 1ms }.text()
   expect text.starts_with("Console port\n   ms  line\n1.000  {shown}\n\n")
 }
+
+test "one job's name can't hide another's that was cut short" {
+  var scenario = with_panic_at(110ms)
+  scenario.jobs[1].name = "\rb"
+  expect run(scenario).text().lines().has(`Cut short by the panic: a, \u{d}b`)
+}

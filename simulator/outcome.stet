@@ -69,9 +69,16 @@ pub fn Run.text(self) -> Text {
   sections.join("\n")
 }
 
+// This doesn't use unicode.format_table, which would drop or replace some of a line's characters.
 pub fn Output.lines_table(self) -> Text {
-  rows = @lines.map(line => [milliseconds(line.time), line.text].list())
-  table_of(["ms", "line"], rows, [:right])
+  times = @lines.map(line => milliseconds(line.time))
+  width = times.map(time => time.size).max() else 0
+  var text = "{"ms".pad_start(width)}  line\n"
+  for index, line in @lines {
+    text.add("{times[index].pad_start(width)}  {escaped(line.text)}\n")
+  }
+
+  text
 }
 
 fn Output.paused_line(self) -> Str {
@@ -107,11 +114,25 @@ pub fn Run.delays_table(self) -> Text {
 
 fn Run.cut_short_line(self) -> Text {
   names = @delays.filter(delay => delay.is_cut_short).map(delay => delay.name)
-  if names.is_empty() { "" } else { "Cut short by the panic: {names.join(", ")}\n" }
+  if names.is_empty() { "" } else { "Cut short by the panic: {escaped(names.join(", "))}\n" }
 }
 
 fn table_of(header: List<Text>, rows: List<List<Text>>, alignments: [unicode.Align]) -> Text {
   unicode.format_table([header] + rows, alignments)
+}
+
+// Shows each character that's unsafe to print by its code, apart from tab.
+fn escaped(text: Str) -> Text {
+  var shown = ""
+  for character in text.chars {
+    if character.is_unsafe_to_print() and character != '\t' {
+      shown.add("\\u\{{Int(character).hex(1)}}")
+    } else {
+      shown.push_char(character)
+    }
+  }
+
+  shown
 }
 
 fn milliseconds(span: Duration) -> Text { "{span.ms()}.{(span.micros() % 1000).zero_pad(3)}" }
