@@ -628,3 +628,47 @@ test "one job's name can't hide another's that was cut short" {
   scenario.jobs[1].name = "\rb"
   expect run(scenario).text().lines().has(`Cut short by the panic: a, \u{d}b`)
 }
+
+const longest = Duration.from_ms(Int.max_value())
+
+// The NMI is stopped by the panic, so the task below it never finishes its chunk.
+fn with_stuck_chunk(nmi_work: Span) -> Scenario {
+  on_plain_port(cpus: 2, jobs: [
+    Job { name: "task", actions: [:log("hello")] },
+    Job { name: "nmi", kind: :nmi, start: 1500us, actions: [:work(nmi_work)] },
+    Job { name: "fault", cpu: 1, start: 2ms, actions: [:panic("halt")] },
+  ])
+}
+
+test "a run is refused if its clock would reach the longest duration" {
+  scenario = each(
+    Scenario { ..with_stuck_chunk(5ms), urgent_patience: longest },
+    on_plain_port(cpus: 1, jobs: [Job { name: "a", actions: [:sleep(longest), :log("a")] }]),
+    on_plain_port(cpus: 1, jobs: [Job { name: "a", actions: [:work(longest)] }]),
+    on_plain_port(cpus: 1, jobs: [Job { name: "a", start: longest, actions: [] }]),
+  )
+
+  message = run(scenario).text() catch e { "{e}" }
+  expect message
+    == "the run's clock would reach the longest duration, which is 2^60 microseconds, or over 36,000 years"
+}
+
+test "a wait may take decades" {
+  outcome = run(Scenario { ..with_stuck_chunk(5ms), urgent_patience: 1_000_000_000_000ms })
+  expect outcome.text().ends_with("Ended at 1000000000061.005 ms in a panic by fault.")
+}
+
+test "work may be as long as the longest duration, if a panic stops it" {
+  lines = run(with_stuck_chunk(longest)).consoles[0].lines
+  expect lines.last() == Line { time: 161005us, text: "#1 halt" }
+}
+
+test "a patience may be the longest duration, if no wait takes that long" {
+  scenario = on_plain_port(cpus: 2, jobs: [
+    Job { name: "engine", actions: [:work(2ms), :log("engine started")] },
+    Job { name: "abs", kind: :interrupt(1), cpu: 1, start: 5ms, actions: [:emergency("skid")] },
+  ])
+
+  text = run(Scenario { ..scenario, patience: longest, urgent_patience: longest }).text()
+  expect text == run(scenario).text() and text.ends_with("Ended at 28.005 ms.")
+}
