@@ -5,6 +5,11 @@ import ./outcome { Delay, Line, Output, Run, TurnTaken }
 import ./scenario { Action, Scenario, urgency_of }
 import ./stretch { Stretch, ends_without_logging }
 
+// A sum of Durations stops at this one, so a clock that got there would stand still.
+const longest_duration = Duration.from_ms(Int.max_value())
+
+type ClockTime = Duration where 0s <= it < longest_duration
+
 // A context's dealings with one console. Its turn enters the trace with its first chunk.
 type Visit { console: Size, turn: Turn, deadline: Duration, trace_index: Size? = none }
 
@@ -44,7 +49,7 @@ type Machine {
   stretches: List<List<Stretch>>,  // Those of each CPU, in the order that they woke.
   screens: List<Screen>,
   alarms: Heap<(Duration, Size)> = Heap(),
-  now: Duration = 0s,
+  now: ClockTime = 0s,
   panicking: Panic? = none,
 }
 

@@ -1,6 +1,6 @@
 // Runs random computers, and checks the rules against what their consoles showed.
 import random { Rng }
-import simulation { Action, Allowances, Device, Job, Kind, Output, Scenario, Severity }
+import simulation { Action, Allowances, Device, Job, Kind, Output, Run, Scenario, Severity, Span }
 
 const restart_notice = "** cut off by a panic, printing again **"
 
@@ -285,4 +285,79 @@ test "a run's text says which consoles are paused, and which a resume would get 
     expect sections[console].ends_with("\nStill paused.") == (is_paused[console] and not has_more)
     expect sections[console].count("paused") == Int(is_paused[console])
   }
+}
+
+const longest = Duration.from_ms(Int.max_value())
+
+// No time is negative, and no byte goes out faster than its wire allows.
+fn expect_possible_times(outcome: Run, scenario: Scenario) {
+  for delay in outcome.delays {
+    spans = [delay.storing, delay.waiting, delay.printing, delay.held_up(), delay.worst]
+    expect spans.all(span => 0s <= span <= delay.total)
+  }
+
+  for console, output in outcome.consoles {
+    byte_time = scenario.consoles[console].byte_time
+    var line_end = 0s, turn_end = 0s
+    for line in output.lines {
+      expect line.time - line_end >= byte_time * (line.text.size + 1)
+      line_end = line.time
+    }
+
+    for turn in output.turns {
+      expect turn.time >= turn_end and outcome.elapsed - turn.time >= byte_time * turn.bytes
+      turn_end = turn.time + byte_time * turn.bytes
+    }
+  }
+}
+
+// Returns none if the run is refused for its length.
+fn checked_run(scenario: Scenario) -> Run? {
+  outcome = simulation.run(scenario) catch e {
+    expect "{e}".contains("longest duration")
+    return none
+  }
+
+  expect_possible_times(outcome, scenario)
+  outcome
+}
+
+// Returns a scenario that may have pauses and panics, and in which any kind of span may be `long`.
+fn with_long_spans(seed: u64, long: Span) -> Scenario {
+  var rng = random.new(seed)
+  var scenario = random_scenario(edit rng)
+  maybe_add_pauses(edit rng, edit scenario)
+  if rng.below(2) == 0 { scenario.patience = long }
+  if rng.below(2) == 0 { scenario.urgent_patience = long }
+  if rng.below(20) == 0 { scenario.store_time = long }
+  if rng.below(20) == 0 { scenario.consoles[0].byte_time = long }
+  for edit job in scenario.jobs {
+    at = rng.below(job.actions.size + 1)
+    match rng.below(16) {
+      0 => job.start = long
+      1 => job.actions.insert(at, :sleep(long))
+      2 => job.actions.insert(at, :work(long))
+      3 | 4 | 5 => job.actions.insert(at, :panic("halt"))
+      else => {}
+    }
+  }
+
+  scenario
+}
+
+test "a span of the longest duration only matters if the run has to see it out" (seed: u64) {
+  finite = checked_run(with_long_spans(seed, 1h)) else panic("hours are well within the limit")
+  expected = if finite.elapsed < 1h { some(finite) } else { none }
+  expect checked_run(with_long_spans(seed, longest)) == expected
+}
+
+test "a run's times are right up to the last microsecond before the longest duration" (seed: u64) {
+  var scenario = with_long_spans(seed, 1h)
+  early = simulation.run(scenario)
+  for edit job in scenario.jobs { job.start += longest - 1us - early.elapsed }
+  late = checked_run(scenario) else panic("its clock stops just short")
+  expect late.elapsed == longest - 1us and late.delays == early.delays
+
+  for edit job in scenario.jobs { job.start += 1us }
+  expect checked_run(scenario) is none
 }
