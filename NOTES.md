@@ -22,6 +22,7 @@
 16. No task or interrupt ever waits for a paused console.
 17. A chunk that's given up loses no byte, and never leaves its console stuck.
 18. A run's text hides no character of a line, no console that's still paused, and no delay that was cut short.
+19. No run shows a negative time, or a byte that went out faster than its wire allows.
 
 ## Other rules
 - An allowance is a number of bytes on one console, and a logger takes one turn on each console that wants its message.
@@ -63,4 +64,5 @@
 - In the simulator, the limit on a wait goes by the message's urgency, and not the job's kind. It starts again for each message and each console.
 - In the simulator, pausing and resuming take no time. A job that resumes a console takes no turn for that, but wakes its background task if that's called for, even if the console wasn't paused.
 - A run may end with a console still paused. Its output then leaves out any line that it's partway through, and its count of missed records leaves out any that it hasn't begun to report. Either of those counts as more to print.
+- A run's clock goes on until every job has started and every sleep is over, even a job's last action, unless a panic comes first. So those count toward the longest duration too.
 - A scenario in which a job pauses or resumes a console that it doesn't have is refused, even if the job would never get that far.

@@ -230,6 +230,8 @@ In a console's lines, the run's text keeps a tab, and shows any other character 
 
 A scenario's `urgent_patience` limits each wait of an emergency or a panic, and its `patience` limits everybody else's. Both are 100 ms by default. Keep `urgent_patience` longer than a chunk takes, or an emergency may leave before it can take over, and a panic may cut a line off.
 
+A run has to end before the longest duration, which is 2^60 microseconds, or over 36,000 years. `run` fails with `RunTooLong` if its clock would reach that. A patience or a piece of work may be that long, if the clock never gets there.
+
 A *stretch* is the time from a job's waking to its next sleep, or its end. Its delay is how much later it ends than it would if logging took no time, while every job woke at the same moments and in the same order, did the same work, and was scheduled by the same rules. "Total" is the sum of those delays, and "worst" is the largest. "Held up" is what's left of the total after the job's own storing, waiting and printing. A stretch that another job's panic cuts short is charged for its CPU's logging from its waking until the panic. **That job's figures may be too low,** so its delay `is_cut_short`, and the table is followed by a line such as `Cut short by the panic: a, b`.
 
 ## What's proved, and what's tested

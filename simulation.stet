@@ -23,6 +23,7 @@ pub type Device = scenarios.Device
 pub type Scenario = scenarios.Scenario
 pub type NoSuchCpu = scenarios.NoSuchCpu
 pub type NoSuchConsole = scenarios.NoSuchConsole
+pub type RunTooLong = scenarios.RunTooLong
 
 pub type Line = outcome.Line
 pub type TurnTaken = outcome.TurnTaken
@@ -31,8 +32,11 @@ pub type Delay = outcome.Delay
 pub type Run = outcome.Run
 
 // Runs until every job has ended and every console has caught up or is paused, or until a panic has
-// printed.
-pub fn run(scenario: Scenario) -> Run fails NoSuchCpu | NoSuchConsole {
+// printed. It's refused if its clock would reach the longest Duration first.
+pub fn run(scenario: Scenario) -> Run fails NoSuchCpu | NoSuchConsole | RunTooLong {
   scenario.validate()
-  machine.run(scenario) catch e { panic("the simulator misused the log: {e}") }
+  machine.run(scenario) catch e {
+    if e is RunTooLong(refusal) { fail refusal }
+    panic("the simulator misused the log: {e}")
+  }
 }

@@ -2,7 +2,7 @@
 import ../anylog { Context, KernelLog, Reservation, Severity, Turn, Urgency }
 import ./cpu { Cpu, background_rank, rank_of }
 import ./outcome { Delay, Line, Output, Run, TurnTaken }
-import ./scenario { Action, Scenario, urgency_of }
+import ./scenario { Action, RunTooLong, Scenario, urgency_of }
 import ./stretch { Stretch, ends_without_logging }
 
 // A sum of Durations stops at this one, so a clock that got there would stand still.
@@ -166,7 +166,7 @@ fn Machine.time_to_next_event(self) -> Duration? {
 }
 
 fn Machine.pass_time(edit self, span: Duration) {
-  @now += span
+  @now = ClockTime.of(@now + span) else fail RunTooLong {}
   for cpu in 0..@cpus.size {
     id = @active(cpu) else continue
     edit runner = @runners[id]

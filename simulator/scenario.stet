@@ -78,6 +78,14 @@ NoSuchConsole is Shown {
   }
 }
 
+pub data RunTooLong {}
+
+RunTooLong is Shown {
+  fn text(self) -> Text {
+    "the run's clock would reach the longest duration, which is 2^60 microseconds, or over 36,000 years"
+  }
+}
+
 pub fn Scenario.validate(self) fails NoSuchCpu | NoSuchConsole {
   for job in @jobs {
     if job.cpu >= @cpus { fail NoSuchCpu { name: job.name, cpu: job.cpu } }

@@ -1,6 +1,8 @@
 // Runs random computers, and checks the rules against what their consoles showed.
 import random { Rng }
-import simulation { Action, Allowances, Device, Job, Kind, Output, Run, Scenario, Severity, Span }
+import simulation {
+  Action, Allowances, Device, Job, Kind, Output, Run, RunTooLong, Scenario, Severity, Span,
+}
 
 const restart_notice = "** cut off by a panic, printing again **"
 
@@ -313,11 +315,7 @@ fn expect_possible_times(outcome: Run, scenario: Scenario) {
 
 // Returns none if the run is refused for its length.
 fn checked_run(scenario: Scenario) -> Run? {
-  outcome = simulation.run(scenario) catch e {
-    expect "{e}".contains("longest duration")
-    return none
-  }
-
+  outcome = simulation.run(scenario) catch RunTooLong(_) { return none }
   expect_possible_times(outcome, scenario)
   outcome
 }
