@@ -1,15 +1,12 @@
 # Notes
 
-## Open questions about the spec
-- Should a panic print on a paused console? The ticket on pausing says that a paused console gives no turn, and that pausing ends its owner's, but doesn't mention panics. Rule 6 says that a panic's message reaches every console, so a panic ignores a pause, even though that spoils a download.
-
 ## Rules that must always hold
 1. A half-written record is never printed.
 2. Each console prints the records that it wants in order, and reports as missed exactly those that it wanted and will never print. Once it has caught up, its printed, missed and skipped records add up to all that were asked for, apart from those being written or shut out.
 3. Outside a panic, nobody prints more in a turn than their allowance.
 4. A more urgent context can take the console from a less urgent one, but never the reverse, and only a panic does so between safe points.
 5. No line is forgotten: while a console has something to print and isn't paused, somebody owns it or the background task is called for.
-6. A panic's message reaches every console, paused or not, whatever the other contexts were in the middle of.
+6. A panic's message reaches every console, whatever the other contexts were in the middle of. That goes for a paused one too, even though it spoils a download.
 7. Logging never allocates, and never waits for a context that it interrupted, even by way of other CPUs and consoles.
 8. Once a panic has begun, no other context begins a chunk or gets a turn.
 9. A valid call never stops the program, even in a panic.
