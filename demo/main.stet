@@ -48,5 +48,6 @@ fn main() {
   Console.print(simulation.run(truck(short_turns)).text())
 
   Console.print("\nDelays in ms if turns on the diagnostic port were unbounded")
-  Console.print(simulation.run(truck(endless_turns)).delays_table().trim_end())
+  unbounded = simulation.run(truck(endless_turns))
+  Console.print("{unbounded.delays_table()}{unbounded.cut_short_line()}".trim_end())
 }

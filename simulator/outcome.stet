@@ -112,7 +112,8 @@ pub fn Run.delays_table(self) -> Text {
   table_of(header, rows, [:left, :right, :right, :right, :right, :right, :right])
 }
 
-fn Run.cut_short_line(self) -> Text {
+// Returns the line that should follow the table of delays, or "" if none was cut short.
+pub fn Run.cut_short_line(self) -> Text {
   names = @delays.filter(delay => delay.is_cut_short).map(delay => delay.name)
   if names.is_empty() { "" } else { "Cut short by the panic: {escaped(names.join(", "))}\n" }
 }
