@@ -46,7 +46,7 @@
 - A context that lands on its own CPU's owner in the middle of a chunk can't wait for it. Unless it's a panic, it leaves its record to be printed later.
 - Consoles start unpaused. Pausing a paused one, or resuming an unpaused one, does nothing. Neither call waits or needs a context.
 - A paused console gives a turn to nobody but a panic, and doesn't call for the background task. It wants, needs, skips and misses records just as one that nobody has got round to.
-- Pausing sends the console's waiter away, and ends its owner's turn. If a chunk is in flight, the turn ends when that's given up or has gone out, and then as "taken over", or as "caught up" if nothing is left. Resuming brings neither turn back.
+- Pausing sends the console's waiter away, and ends its owner's turn. If a chunk is in flight, the turn ends with that chunk, as "taken over", or as "caught up" if nothing is left, unless it gives up first. Resuming brings neither turn back.
 - A console is *quiet* when it's paused and has no chunk in flight.
 - A panic doesn't resume a console, which is still quiet between the panic's chunks. During a panic, pausing and resuming only change whether a console is paused, and end none of the panic's turns or waits.
 - A line whose chunk is given up stays begun, so it counts as printed once, and is finished even if its record is overwritten.
@@ -57,7 +57,7 @@
 - The characters that a run's text shows by their codes are those that are `is_unsafe_to_print`, apart from tab. That goes for a console's lines, and for the names of the jobs that were cut short. `\` is shown as it is, so a message can look like a code.
 - In the simulator, a job that wakes just as another's work is done can still preempt it. That goes for the run without logging too, which delays are measured against.
 - A panicking job's last stretch ends when its panic has printed, and would have ended when it got to the panic. That earlier panic isn't taken to stop anybody else's work.
-- A panic cuts short every other job that's awake, even one that hasn't begun to run or was about to end at that same moment. It doesn't cut short one that's asleep or hasn't started, whatever actions it has left.
+- A panic cuts short every other job that's awake, even one that's still waiting for its CPU. It doesn't cut short one that's asleep or hasn't started, whatever actions it has left. A stretch that would end at that same moment may count either way.
 - In the simulator, the limit on a wait goes by the message's urgency, and not the job's kind. It starts again for each message and each console.
 - In the simulator, pausing and resuming take no time. A job that resumes a console takes no turn for that, but wakes its background task if that's called for, even if the console wasn't paused.
 - A run may end with a console still paused. Its output then leaves out any line that it's partway through, and its count of missed records leaves out any that it hasn't begun to report. Either of those counts as more to print.

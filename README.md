@@ -261,7 +261,7 @@ The claims are beside the code, and proved.stet has those about several calls. T
 - A waiter is only sent away by a more urgent context, a panic or a pause, or when nothing is left to print. A more urgent context does get the waiter's place, unless it's shut out by a panic or a pause, is on the owner's CPU, or might close a circle by waiting.
 - `end_chunk` reports an ending exactly when the turn is over.
 - When an owner uses up its allowance, leaves or gives up, and there's more to print, the console passes to its waiter, or else is free.
-- Any turn can give up at any time, and is then over. An owner that does leaves no chunk in flight, so a paused console is quiet. Anybody else who does disturbs neither the owner nor its chunk.
+- Any turn can give up at any time, and is then over. If it owned the console, no chunk is left in flight, so a paused console is quiet. If it didn't, the owner and its chunk are left alone.
 - Outside a panic, a free, unpaused console with a backlog calls for the background task and is given to whoever asks. If nothing else runs meanwhile, the background task's loop ends with nothing left to print. It's still up to you to wake that task, and to have each turn go on, leave or give up.
 
 **Pauses**
