@@ -558,3 +558,38 @@ test "a turn that has no chunk in flight just leaves when it gives up" {
   log.give_up(owner)
   expect log.needs_background(port) and log.output(background) == " safe\n"
 }
+
+test "a line whose chunk is given up is finished even if its record is overwritten" {
+  var log = KernelLog.new(1, 120, [Allowances {}])
+  log.append(task, "brake")
+  owner = log.turn(0, :task)
+  expect log.start_sending(owner, 4) == "#0 b" and log.end_chunk(owner) is none
+  expect log.start_sending(owner, 4) == "rake"
+  log.give_up(owner)
+
+  for text in ["a", "b"] { log.append(task, text) }
+  expect log.output(background) == "rake\n** missed 1 record, 1 in all **\n#2 b\n"
+  expect log.counts(port) == (2, 1, 0)
+}
+
+test "a reservation that's never closed keeps its slot until a panic" {
+  var log = KernelLog.new(2, 120, [Allowances {}])
+  for _ in 0..2 { _ = log.reserve(task) }
+  expect log.append(Context { cpu: 0, urgency: :emergency }, "skid") fails :full
+  expect log.output(background) == "** missed 1 record, 1 in all **\n"
+  expect log.output(log.panic_on(0, "halt")) == "** missed 2 records, 3 in all **\n#0 halt\n"
+}
+
+test "a paused console's records crowd out those of another" {
+  var log = port_and_recorder(2)
+  log.pause(port)
+  for text in ["a", "b"] { log.append(task, text, :warning) }
+  expect log.output(background, recorder) == "#0/W a\n#1/W b\n"
+
+  for text in ["c", "d"] { log.append(task, text) }
+  expect log.output(background, recorder) == "** missed 1 record, 1 in all **\n#3 d\n"
+
+  log.resume(port)
+  expect log.output(background, port) == "** missed 1 record, 1 in all **\n#1/W b\n"
+  expect log.skipped(port) == 2
+}

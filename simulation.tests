@@ -672,3 +672,49 @@ test "a patience may be the longest duration, if no wait takes that long" {
   text = run(Scenario { ..scenario, patience: longest, urgent_patience: longest }).text()
   expect text == run(scenario).text() and text.ends_with("Ended at 28.005 ms.")
 }
+
+test "a panic prints on the consoles in the scenario's order" {
+  scenario = on_plain_port(cpus: 1, jobs: [Job { name: "a", actions: [:panic("halt")] }])
+  slow = scenario.consoles[0]
+  expect run(Scenario { ..scenario, consoles: [slow, recorder] }).consoles
+      .map(output => output.lines)
+    == [[Line { time: 8005us, text: "#0 halt" }], [Line { time: 8085us, text: "#0 halt" }]]
+  expect run(Scenario { ..scenario, consoles: [recorder, slow] }).consoles
+      .map(output => output.lines)
+    == [[Line { time: 85us, text: "#0 halt" }], [Line { time: 8085us, text: "#0 halt" }]]
+}
+
+test "an emergency's line waits for a task's work, if the background task shares its CPU" {
+  (background_cpu, time) = each<(Size, Duration)>((0, 10_112_010us), (1, 112_010us))
+  var scenario = on_plain_port(cpus: 2, jobs: [
+    Job { name: "task", actions: [:log("x".repeat(100)), :work(10s)] },
+    Job { name: "abs", kind: :nmi, start: 2ms, actions: [:emergency("skid")] },
+  ])
+
+  scenario.consoles[0].background_cpu = background_cpu
+  expect run(scenario).consoles[0].lines[1] == Line { time, text: "#1 skid" }
+}
+
+test "a console stands still if its turn passes to an interrupted waiter" {
+  output = run(on_plain_port(cpus: 2, jobs: [
+    Job { name: "a", actions: [:log("x".repeat(100))] },
+    Job { name: "b", cpu: 1, start: 1ms, actions: [:log("b")] },
+    Job { name: "busy", kind: :interrupt(1), cpu: 1, start: 2ms, actions: [:work(1s)] },
+  ])).consoles[0]
+
+  expect turns(output) == [("a", 64, :passed_to_waiter), ("b", 45, :caught_up)]
+  expect output.turns[1].time == 1002ms
+  expect output.lines[1] == Line { time: 1047ms, text: "#1 b" }
+}
+
+test "a run sees out a job's last sleep, which is no part of its delay" {
+  outcome = run(on_plain_port(cpus: 1, jobs: [Job { name: "a", actions: [:log("a"), :sleep(1s)] }]))
+  expect outcome.consoles[0].lines == [Line { time: 5005us, text: "#0 a" }]
+  expect outcome.delays[0].total == 5005us and outcome.elapsed == 1_005_005us
+}
+
+test "a scenario can't name a console that it lacks, even in an action that's never reached" {
+  jobs = [Job { name: "a", actions: [:panic("halt"), :pause(1)] }]
+  message = run(on_plain_port(cpus: 1, jobs)).text() catch e { "{e}" }
+  expect message == "a pauses or resumes console 1, which the scenario doesn't have"
+}
