@@ -1,0 +1,158 @@
+// What a log holds, and the rules that all of its calls keep.
+
+part of anylog
+
+pub type KernelLog { records: Records, consoles: List<Outlet>, panic_cpu: Size? = none }
+  claim every outlet in @consoles { outlet.cursor.follows(@records) }
+  claim every pub method except [reserve, append] {
+    every threshold: Severity {
+      @records.attempts(threshold) == old @records.attempts(threshold)
+    }
+  }
+
+  claim every pub method {
+    @records.capacity() == old @records.capacity() and @record_size() == old @record_size()
+  }
+
+  // Only a writer commits a record, and it stays as it is until a full log needs its slot.
+  claim every pub method except [commit, append] { @records.next == old @records.next }
+  claim every pub method except [reserve, append] {
+    every sequence in 0..old @records.next { @kept(old self, sequence) }
+  }
+
+  claim every pub method {
+    old @records.next <= @records.next and every sequence in 0..old @records.next {
+      @kept(old self, sequence)
+        or (@records.stored(sequence) is none
+          and old @records.is_full()
+          and outlets.may_overwrite(old @consoles, old @records, sequence)
+          and every other in 0..old @records.next { other == sequence or @kept(old self, other) })
+    }
+  }
+
+  // A record that a console needs is never lost while a lesser one, or a needless one, is kept.
+  claim every pub method {
+    every lost in 0..old @records.next {
+      if (old self).is_needed(lost) and @records.stored(lost) is none {
+        every other in 0..old @records.next {
+          if old @grade(other) is some(grade) {
+            (old self).is_needed(other)
+              and old @grade(lost) is some(own)
+              and not grade.is_below(own)
+          }
+        }
+      }
+    }
+  }
+
+  // Only its own writer or a panic touches a half-written record.
+  claim every pub method except [write, commit, abandon, start_panic] {
+    every open: Reservation {
+      old @draft(open) is none or @records.draft(open) == old @records.draft(open)
+    }
+  }
+
+  // A reservation that has been closed never opens again, even when its slot is reused.
+  claim every pub method {
+    every closed: Reservation {
+      not old @records.has_closed(closed) or @records.has_closed(closed)
+    }
+  }
+
+  // Nobody owns a console that has caught up, so an owner always has something to send.
+  claim every outlet in @consoles {
+    outlet.duty.owner is none or outlet.cursor.has_backlog(@records)
+  }
+
+  // A chunk is the start of what the console has left of its line.
+  claim every outlet in @consoles { outlet.duty.in_flight <= outlet.cursor.unsent().size }
+
+  // Only printing moves a console, so a line that it has begun outlasts its record and its owner.
+  claim every pub method except [begin_chunk, end_chunk, seize, print] {
+    @consoles.size == old @consoles.size and every console, outlet in @consoles {
+      identical(outlet.cursor, old @consoles[console].cursor)
+    }
+  }
+
+  claim every pub method except [begin_chunk, end_chunk, give_up, seize, print] {
+    @consoles.size == old @consoles.size and every console, outlet in @consoles {
+      outlet.duty.in_flight == old @consoles[console].duty.in_flight
+    }
+  }
+
+  // The line that a panic would repeat is the one that the console began last.
+  claim every pub method except [begin_chunk, print] {
+    @consoles.size == old @consoles.size and every console, outlet in @consoles {
+      outlet.cursor.whole_line() == old @consoles[console].cursor.whole_line()
+    }
+  }
+
+  // Writing doesn't touch the consoles, and printing doesn't touch the records.
+  claim every pub method except [
+    request_turn,
+    begin_chunk,
+    end_chunk,
+    leave,
+    give_up,
+    print,
+    pause,
+    resume,
+    start_panic,
+    seize,
+  ] { identical(@consoles, old @consoles) }
+
+  claim every pub method except [reserve, write, commit, abandon, append, start_panic] {
+    identical(@records, old @records)
+  }
+
+  // No call adds to what a turn may print, or passes a console to a less urgent context.
+  claim every pub method {
+    @consoles.size == old @consoles.size and every console in 0..@consoles.size {
+      @duty(console).gave_nothing_back((old self).duty(console))
+        and @allowances(console) == (old self).allowances(console)
+        and @threshold(console) == (old self).threshold(console)
+    }
+  }
+
+  claim every pub method except [print] {
+    every console in 0..@consoles.size { @duty(console).kept_urgency((old self).duty(console)) }
+  }
+
+  // Only its owner or a panic can end a chunk.
+  claim every pub method except [end_chunk, give_up, seize, print] {
+    every console in 0..@consoles.size {
+      (old self).duty(console).in_flight == 0 or @duty(console).kept_owner((old self).duty(console))
+    }
+  }
+
+  // CPUs never wait for each other in a circle, however many consoles it would take.
+  claim every chain: List<Size> { not outlets.is_deadlock(@consoles, chain) }
+
+  // Only start_panic begins a panic. Nothing ends one, or brings back a turn that it dismissed.
+  claim every pub method except [start_panic] { @panic_cpu == old @panic_cpu }
+  claim every pub method {
+    every console in 0..@consoles.size { @duty(console).kept_dismissals((old self).duty(console)) }
+  }
+
+  // Nobody but a panic waits for a paused console, or begins a chunk on it.
+  claim every outlet in @consoles {
+    if @panic_cpu is not none {
+      outlet.duty.is_left_to_panic()
+    } else if outlet.is_paused {
+      outlet.duty.has_dismissed_all()
+    }
+  }
+
+  claim every pub method except [pause, resume] {
+    every console in 0..@consoles.size { @is_paused(console) == old @is_paused(console) }
+  }
+
+  // Nothing spoils a download: outside a panic, a quiet console stays quiet and stays at the same
+  // byte until it's resumed.
+  claim every pub method except [resume] {
+    every console in 0..@consoles.size {
+      if old @is_quiet(console) and not @is_panicking() {
+        identical(@consoles[console], old @consoles[console])
+      }
+    }
+  }
