@@ -59,7 +59,7 @@ pub type KernelLog { records: Records, consoles: List<Outlet>, panic_cpu: Size? 
       @kept(old self, sequence)
         or (@records.stored(sequence) is none
           and old @records.is_full()
-          and outlets.may_overwrite(old @consoles, old @records, sequence)
+          and eviction.may_overwrite(old @consoles, old @records, sequence)
           and every other in 0..old @records.next { other == sequence or @kept(old self, other) })
     }
   }
@@ -137,7 +137,7 @@ pub type KernelLog { records: Records, consoles: List<Outlet>, panic_cpu: Size? 
   }
 
   // CPUs never wait for each other in a circle, however many consoles it would take.
-  claim every chain: List<Size> { not outlets.is_deadlock(@consoles, chain) }
+  claim every chain: List<Size> { not waits.is_deadlock(@consoles, chain) }
 
   // A chunk is the start of what the console has left of its line.
   claim every outlet in @consoles { outlet.duty.in_flight <= outlet.cursor.unsent().size }

@@ -40,12 +40,14 @@ pub spec fn KernelLog.holds(self, sequence: Size, text: [u8]) -> Bool {
   @records.stored(sequence) is some(record) and record.written == text
 }
 
+// Whether the record is just as it was before, or is missing from both logs.
 spec fn KernelLog.kept(self, before: KernelLog, sequence: Int) -> Bool {
   identical(@records.stored(sequence), before.records.stored(sequence))
 }
 
+// Whether the record is stored, and some console wants it and has yet to begin it.
 spec fn KernelLog.is_needed(self, sequence: Int) -> Bool {
-  outlets.any_needs(@consoles, @records, sequence)
+  eviction.any_needs(@consoles, @records, sequence)
 }
 
 // What becomes of a message
