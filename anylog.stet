@@ -296,7 +296,7 @@ pub fn KernelLog.request_turn(edit self, console: Size, context: Context) -> Tur
   claim if old @backlog(console) != [] and not is_barred {
     if before.owner is some(owner) {
       before.is_awaited_at(context.urgency)
-        or Int(context.urgency) < duty.rank(owner)
+        or Int(context.urgency) < duty.urgency_level(owner)
         or context.cpu == owner.context.cpu
         or (is_chained and waits.is_cpu_awaited(old @consoles, context))
         or result is not none
@@ -307,7 +307,7 @@ pub fn KernelLog.request_turn(edit self, console: Size, context: Context) -> Tur
 
   // The console is taken exactly when the context is more urgent, and the owner is at a safe point.
   claim if before.owner is some(owner) and (old self).has_backlog(console) and not is_barred {
-    if Int(context.urgency) > duty.rank(owner) and before.in_flight == 0 {
+    if Int(context.urgency) > duty.urgency_level(owner) and before.in_flight == 0 {
       result is some(turn) and @duty(console).is_owner(turn.ticket)
     } else {
       @duty(console).kept_owner(before)

@@ -1,6 +1,6 @@
 // Runs a scenario against the real log, jumping from one event to the next.
 import ../anylog { Context, KernelLog, Reservation, Severity, Turn, Urgency }
-import ./cpu { Cpu, background_rank, rank_of }
+import ./cpu { Cpu, background_priority, priority_of }
 import ./outcome { Delay, Line, Output, Run, TurnTaken }
 import ./scenario { Action, RunTooLong, Scenario, urgency_of }
 import ./stretch { Stretch, ends_without_logging }
@@ -25,7 +25,7 @@ type Phase =
 type Runner {
   context: Context,            // Its urgency is that of its latest message.
   severity: Severity = :info,  // So is this.
-  rank: Int,
+  priority: Int,
   delay: Delay,
   actions: List<Action> = [],
   next_action: Size = 0,
@@ -81,14 +81,14 @@ pub fn run(scenario: Scenario) -> Run {
 fn Machine.new(scenario: Scenario) -> Machine {
   jobs = scenario.jobs.map(job => Runner {
     context: Context { cpu: job.cpu, urgency: urgency_of(job.kind) },
-    rank: rank_of(job.kind),
+    priority: priority_of(job.kind),
     delay: Delay { name: job.name },
     actions: job.actions,
   })
 
   background_tasks = scenario.consoles.map(device => Runner {
     context: Context { cpu: device.background_cpu, urgency: :background },
-    rank: background_rank,
+    priority: background_priority,
     delay: Delay { name: "background" },
   })
 
@@ -114,7 +114,7 @@ fn Machine.wake(edit self, id: Size) {
   edit runner = @runners[id]
   edit cpu = @cpus[runner.context.cpu]
   runner.woke_at = cpu.logging_time
-  cpu.make_ready(id, runner.rank)
+  cpu.make_ready(id, runner.priority)
 }
 
 fn Machine.suspend(edit self, id: Size) {
@@ -189,7 +189,7 @@ fn Machine.begin_stretch(edit self, id: Size) {
   edit runner = @runners[id]
   edit stretches = @stretches[runner.context.cpu]
   runner.stretch = stretches.size
-  stretches.push(Stretch { job: id, rank: runner.rank, start: @now })
+  stretches.push(Stretch { job: id, priority: runner.priority, start: @now })
 }
 
 fn Machine.begin_work(edit self, id: Size, span: Duration) {

@@ -4,7 +4,7 @@ import ./cpu { Cpu }
 // The time from a job's waking to its next sleep, or its end.
 pub data Stretch {
   job: Size,
-  rank: Int,
+  priority: Int,
   start: Duration,
   work: Duration = 0s,
   end: Duration? = none,  // It never gets one if another job's panic cuts it short.
@@ -18,7 +18,7 @@ pub fn ends_without_logging(stretches: [Stretch]) -> List<Duration> {
   loop {
     // As in the run itself, a job that wakes just as another's work is done can still preempt it.
     while stretches.get(woken) is some(stretch) and stretch.start <= now {
-      cpu.make_ready(woken, stretch.rank)
+      cpu.make_ready(woken, stretch.priority)
       woken += 1
     }
 

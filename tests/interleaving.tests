@@ -49,10 +49,10 @@ fn World.is_wanted(self, console: Size, message: Message) -> Bool {
   message.urgency is :emergency | :panic or Int(message.severity) >= Int(@thresholds[console])
 }
 
-fn World.step_writer(edit self, who: Int, gives_up: Bool, severity: Severity = :info) {
+fn World.step_writer(edit self, who: Int, abandons: Bool, severity: Severity = :info) {
   edit actor = @actors[who]
   if actor.draft.take() is some((reservation, draft)) {
-    if gives_up { return @log.abandon(reservation) }
+    if abandons { return @log.abandon(reservation) }
     @log.write(reservation, " whole")
     expect @log.commit(reservation) == @committed.size
     @committed.push(Message { ..draft, text: "{draft.text} whole" })
@@ -181,7 +181,7 @@ fn World.shuffle(edit self, seed: u64, steps: Int) {
     if rng.below(100) < pausing_percent { @pause_or_resume(edit rng) }
     who = rng.below(@actors.size)
     if rng.below(writing_odds) == 0 {
-      @step_writer(who, rng.below(8) == 0, Severity.all[rng.below(4)])
+      @step_writer(who, abandons: rng.below(8) == 0, severity: Severity.all[rng.below(4)])
     } else if @actors[who].printer is none {
       @request(who, rng.below(console_count))
     } else if rng.below(100) < failing_percent {
@@ -243,7 +243,7 @@ test "the rules hold however the contexts are interleaved" (
   world.shuffle(seed, 600)
 
   for who in 0..world.actors.size {
-    if world.actors[who].draft is not none { world.step_writer(who, false) }
+    if world.actors[who].draft is not none { world.step_writer(who, abandons: false) }
     while world.actors[who].printer is not none { world.step_printer(who, 1, true) }
   }
 

@@ -101,9 +101,9 @@ fn Pair.reserve(edit self, context: Context, severity: Severity, text: Str) {
   }
 }
 
-fn Pair.close(edit self, which: Int, gives_up: Bool) {
+fn Pair.close(edit self, which: Int, abandons: Bool) {
   (reservation, message) = @model.open.remove(which)
-  if gives_up {
+  if abandons {
     @log.abandon(reservation)
     @model.lose(message)
   } else {
@@ -170,7 +170,7 @@ test "the log prints and counts what the model does" (seed: u64, capacity: Capac
     } else if thresholds.size > 0 and rng.below(10) < printing_odds {
       pair.print_chunk(rng.below(thresholds.size), 1 + rng.below(60))
     } else if pair.model.open.size > 0 and rng.below(3) > 0 {
-      pair.close(rng.below(pair.model.open.size), gives_up: rng.below(8) == 0)
+      pair.close(rng.below(pair.model.open.size), abandons: rng.below(8) == 0)
     } else {
       ordinary = Context { cpu: 0, urgency: Urgency.all[rng.below(4)] }
       context = if rng.below(4) == 0 { ordinary } else { pair.panic else ordinary }
