@@ -217,18 +217,21 @@ pub fn Duty.end_chunk(edit self, has_backlog: Bool) -> Ending? {
   if @owner is none { :left_to_background } else { :passed_to_waiter }
 }
 
-// Stops waiting, or ends a turn early.
+// Stops waiting, or ends a turn early. At a safe point, that's the same as giving up.
 pub fn Duty.leave(edit self, ticket: Size) {
   require not @is_sending(ticket)
 
-  if @is_owner(ticket) { @owner = @waiter.take() } else if @is_waiter(ticket) { @waiter = none }
+  @give_up(ticket)
 }
 
-// Leaves, and drops the turn's chunk if it has one in flight.
+// Ends the turn, and drops its chunk if it has one in flight.
 pub fn Duty.give_up(edit self, ticket: Size) {
-  if not @is_sending(ticket) { return @leave(ticket) }
-  @in_flight = 0
-  @owner = @waiter.take()
+  if @is_owner(ticket) {
+    @in_flight = 0
+    @owner = @waiter.take()
+  } else if @is_waiter(ticket) {
+    @waiter = none
+  }
 }
 
 // Sends the waiter away, if the owner that it's waiting for is on this CPU.

@@ -222,6 +222,16 @@ fn tally(edit tallies: [Size; severity_count], grade: Grade) {
   }
 }
 
+// Marks a slot as vacant, and puts it on the stack. This takes the fields and not the Records,
+// whose claims don't hold while an evicted slot is neither in a queue nor on the stack.
+fn vacate(edit slots: [Slot], edit vacant: [Size], edit vacant_count: Size, index: Size) {
+  proved require index < slots.size, vacant_count < vacant.size
+
+  slots[index].status = :vacant
+  vacant[vacant_count] = index
+  vacant_count += 1
+}
+
 pub fn Records.new(capacity: Size, record_size: Size) -> Records {
   require capacity >= 1
   claim result.record_size == record_size
@@ -257,9 +267,7 @@ pub fn Records.evict(edit self, rank: Rank) {
   }
 
   index = @queues[rank].pop()
-  @slots[index].status = :vacant
-  @vacant[@vacant_count] = index
-  @vacant_count += 1
+  vacate(edit @slots, edit @vacant, edit @vacant_count, index)
 }
 
 // Opens an empty record. If no slot is vacant, it counts a refused one and returns none.
@@ -339,23 +347,21 @@ pub fn Records.abandon(edit self, reservation: Reservation) fails Closed {
   claim @next == old @next, not @is_open(reservation)
 
   if not @is_open(reservation) { fail Closed {} }
-  @vacate(reservation.slot)
+  @abandon_slot(reservation.slot)
 }
 
 pub fn Records.abandon_all(edit self) {
   claim @next == old @next, @open_count() == 0
 
   for index in 0..@slots.size {
-    if @slots[index].status is :open(_) { @vacate(index) }
+    if @slots[index].status is :open(_) { @abandon_slot(index) }
   }
 }
 
-fn Records.vacate(edit self, index: Size) {
+fn Records.abandon_slot(edit self, index: Size) {
   proved require index < @slots.size and @slots[index].status is :open(_)
 
-  @slots[index].status = :vacant
-  @vacant[@vacant_count] = index
-  @vacant_count += 1
+  vacate(edit @slots, edit @vacant, edit @vacant_count, index)
   tally(edit @tallies, @slots[index].record.grade)
 }
 
