@@ -1,4 +1,6 @@
 // The terms that the log's claims are written in. They're only for proofs, and are never built.
+//
+// Those that only a `claim every pub method` uses are internal, or check would call them unused.
 
 part of anylog
 
@@ -41,12 +43,12 @@ pub spec fn KernelLog.holds(self, sequence: Size, text: [u8]) -> Bool {
 }
 
 // Whether the record is just as it was before, or is missing from both logs.
-spec fn KernelLog.kept(self, before: KernelLog, sequence: Int) -> Bool {
+internal spec fn KernelLog.kept(self, before: KernelLog, sequence: Int) -> Bool {
   identical(@records.stored(sequence), before.records.stored(sequence))
 }
 
 // Whether the record is stored, and some console wants it and has yet to begin it.
-spec fn KernelLog.is_needed(self, sequence: Int) -> Bool {
+internal spec fn KernelLog.is_needed(self, sequence: Int) -> Bool {
   eviction.any_needs(@consoles, @records, sequence)
 }
 
