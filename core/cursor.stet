@@ -125,7 +125,7 @@ pub spec fn Cursor.went_on_from(self, before: Cursor, records: Records) -> Bool 
   @unsent() == due and @whole_line() == due
 }
 
-pub fn Cursor.new(record_size: Size, threshold: Severity = :debug) -> Cursor {
+pub fn Cursor.new(record_size: Size, threshold: Severity) -> Cursor {
   require record_size <= Size.max_items()
 
   var buffer = Buffer.new(restart_notice.size + line.max_size(record_size))

@@ -20,7 +20,7 @@ fn Cursor.print(edit self, records: Records, limit: Size = 10_000) -> Text {
 }
 
 test "each console has its own position, and its own count of what it missed" {
-  var records = Records.new(2, 8), fast = Cursor.new(8), slow = Cursor.new(8)
+  var records = Records.new(2, 8), fast = Cursor.new(8, :debug), slow = Cursor.new(8, :debug)
   for n, text in ["a", "b", "c", "d", "e"] {
     append(edit records, text)
     expect fast.print(records) == "#{n} {text}\n"
@@ -31,7 +31,7 @@ test "each console has its own position, and its own count of what it missed" {
 }
 
 test "a record that's overwritten while it's being printed comes out whole" {
-  var records = Records.new(1, 8), cursor = Cursor.new(8)
+  var records = Records.new(1, 8), cursor = Cursor.new(8, :debug)
   append(edit records, "first")
   expect cursor.print(records, limit: 5) == "#0 fi"
 
@@ -41,17 +41,17 @@ test "a record that's overwritten while it's being printed comes out whole" {
 }
 
 test "a lost record is reported once, even if no record follows it" {
-  var records = Records.new(1, 8), cursor = Cursor.new(8)
-  _ = records.reserve()
+  var records = Records.new(1, 8), cursor = Cursor.new(8, :debug)
+  _ = records.reserve(Grade { severity: :info })
   for total in 1..=2 {
-    expect records.reserve() is none
+    expect records.reserve(Grade { severity: :info }) is none
     expect cursor.print(records) == "** missed 1 record, {total} in all **\n"
     expect not cursor.has_backlog(records)
   }
 }
 
 test "a flood doesn't reduce a console to printing only reports" {
-  var records = Records.new(1, 8), cursor = Cursor.new(8), out = ""
+  var records = Records.new(1, 8), cursor = Cursor.new(8, :debug), out = ""
   for _ in 0..200 {
     append(edit records, "flood")
     out.add(cursor.print(records, limit: 1))
@@ -61,7 +61,7 @@ test "a flood doesn't reduce a console to printing only reports" {
 }
 
 test "a record can't forge a line" {
-  var records = Records.new(1, 16), cursor = Cursor.new(16)
+  var records = Records.new(1, 16), cursor = Cursor.new(16, :debug)
   append(edit records, "a\n** missed\t\r\n")
   expect cursor.print(records) == `#0 a\x0a** missed` + "\t" + `\x0d\x0a` + "\n"
 }

@@ -271,7 +271,7 @@ pub fn Records.evict(edit self, rank: Rank) {
 }
 
 // Opens an empty record. If no slot is vacant, it counts a refused one and returns none.
-pub fn Records.reserve(edit self, grade: Grade = Grade {}) -> Reservation? {
+pub fn Records.reserve(edit self, grade: Grade) -> Reservation? {
   claim @next == old @next, (result is none) == old @is_full()
   claim every threshold: Severity {
     @attempts(threshold) == old @attempts(threshold) + Int(grade.meets(threshold))

@@ -1,5 +1,6 @@
 // These records all have one rank, so a record's index in its queue is also its number.
-const info_rank = Grade {}.rank()
+const info = Grade { severity: :info }
+const info_rank = info.rank()
 
 fn Records.record(self, sequence: Size) -> read Record {
   @get(Place { rank: info_rank, index: sequence })
@@ -7,7 +8,7 @@ fn Records.record(self, sequence: Size) -> read Record {
 
 fn Records.open(edit self, text: Str) -> Reservation {
   if not @has_vacancy() { @evict(info_rank) }
-  reservation = @reserve() else panic("the test left a slot")
+  reservation = @reserve(info) else panic("the test left a slot")
   @write(reservation, text)
   reservation
 }
@@ -33,10 +34,10 @@ test "an interrupted writer holds up nobody, and keeps its text" {
 test "a record is refused and counted when every slot is being written" {
   var records = Records.new(1, 16)
   first = records.open("a")
-  expect records.reserve() is none and records.lost() == 1
+  expect records.reserve(info) is none and records.lost() == 1
 
   records.abandon(first)
-  expect records.reserve() is not none and records.lost() == 2
+  expect records.reserve(info) is not none and records.lost() == 2
 }
 
 test "an old reservation can't touch the record that has its slot" {
@@ -88,7 +89,7 @@ test "the storage agrees with a plain list" (capacity: Capacity, steps: List<Ste
         records.write(draft.0, "{at % 100},")
         draft.1.add("{at % 100},")
       } else if drafts.size == capacity {
-        expect records.reserve() is none
+        expect records.reserve(info) is none
         lost += 1
       } else {
         if drafts.size + stored.size == capacity { _ = stored.remove(0) }
