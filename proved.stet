@@ -182,23 +182,6 @@ pub fn failed_chunk_is_kept(edit log: KernelLog, console: Size, turn: Turn) {
   log.give_up(turn)
 }
 
-// Whatever state the log is in, a panic can store its message, and then take any console to print.
-pub fn panic_gets_through(
-  edit log: KernelLog,
-  cpu: Size,
-  text: [u8],
-  severity: Severity,
-  console: Size,
-) -> Bool {
-  require not log.is_panicking(), console < log.console_count()
-  claim result
-
-  context = log.start_panic(cpu) else return false
-  _ = log.append(context, text, severity) catch _ { return false }
-  turn = log.seize(console, context) else return false
-  log.begin_chunk(turn, 1) == :send
-}
-
 // No line is forgotten: whatever state the log is in, the background task's loop comes to an end,
 // and then the console has caught up, or has an owner, or is paused, or is left to a panic.
 pub fn background_catches_up(edit log: KernelLog, console: Size, cpu: Size) {
@@ -261,5 +244,5 @@ pub fn panic_is_printed(
   }
 
   // Even a panic's turn ends after 2^56 bytes, which no console could ever print.
-  proof_only(ends_with(sent, message) or sent.size >= 1 << 56)
+  proof_only(sent != [] and (ends_with(sent, message) or sent.size >= 1 << 56))
 }
