@@ -1,4 +1,4 @@
-// One console's position in the log, down to the byte.
+// One console's place in the log, down to the byte.
 //
 // It prints from its own copy of a record, so the record can be overwritten meanwhile. The copy
 // stays with the console and not with whoever is printing, so a line can change hands halfway.
@@ -14,11 +14,13 @@ pub type Cursor {
   line: Buffer,  // This always begins with restart_notice, which is normally skipped.
   sent: Size,    // The bytes of line before this have gone out.
 
-  // The sequence number after that of the last record that the console began.
-  pub readonly position: Size = 0,
-
-  // The same for each rank, as an index in that rank's queue.
+  // Its place among the records. For each rank, this is the index in that rank's queue after the
+  // last record that the console began.
   indexes: [Size; rank_count] = [0; rank_count],
+
+  // The same place as one number, for the proofs alone: the sequence number after that of the last
+  // record that it began. `follows` ties the two together.
+  pub readonly position: ProofOnly<Size> = proof_only(0),
 
   // These include the line that it has begun.
   pub readonly printed: Size = 0,
@@ -26,6 +28,7 @@ pub type Cursor {
 } where sent <= line.size
   claim restart_notice.size <= @line.size and @line.bytes()[..restart_notice.size] == restart_notice
 
+// The cursor agrees with the records, and its indexes are past the same ones as its position.
 pub spec fn Cursor.follows(self, records: Records) -> Bool {
   @position <= records.next
     and @printed + @missed + @needed_count(records) <= records.settled(@threshold)
@@ -52,6 +55,9 @@ spec fn Cursor.needed_of(self, records: Records, rank: Rank) -> Int {
   if rank < Int(@threshold) { 0 } else { queue.next - max(@indexes[rank], queue.first) }
 }
 
+// How many records the console needs in all. The ranks are written out because, with a `sum` over
+// them, the prover finds no proof of refill or of KernelLog.commit. A rank that's missing here
+// would break the claim of find_needed, which goes through them all.
 pub spec fn Cursor.needed_count(self, records: Records) -> Int {
   @needed_of(records, 0)
     + @needed_of(records, 1)
@@ -206,7 +212,7 @@ pub fn Cursor.refill(edit self, records: Records) {
 
   if needed.count == 0 { return }
   line.add_record(edit @line, needed.sequence, records.get(needed.place))
-  @position = needed.sequence + 1
   @indexes[needed.place.rank] = needed.place.index + 1
+  @position = proof_only(needed.sequence + 1)
   @printed += 1
 }
