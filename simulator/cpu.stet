@@ -20,7 +20,6 @@ pub type Cpu {
   nested: List<Entry> = [],  // Each of these has preempted the one before it.
   ready: Heap<Entry> = Heap(),
   arrivals: Int = 0,
-  pub logging_time: Duration = 0s,
 }
 
 pub fn Cpu.new() -> Cpu { Cpu {} }

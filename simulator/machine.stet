@@ -1,9 +1,9 @@
 // Runs a scenario against the real log, jumping from one event to the next.
 import ../anylog { Context, KernelLog, Reservation, Severity, Turn, Urgency }
 import ./cpu { Cpu, background_priority, priority_of }
-import ./outcome { Delay, Line, Output, Run, TurnTaken }
+import ./ledger { Activity, Ledger }
+import ./outcome { Line, Output, Run, TurnTaken }
 import ./scenario { Action, RunTooLong, Scenario, urgency_of }
-import ./stretch { Stretch, ends_without_logging }
 
 // A sum of Durations stops at this one, so a clock that got there would stand still.
 const longest_duration = Duration.from_ms(Int.max_value())
@@ -21,18 +21,27 @@ type Phase =
   | in_turn(Visit)
   | sending(Visit, Size)
 
+// Returns how time in this phase is spent on logging, or none if it's the job's own work.
+fn Phase.activity(self) -> Activity? {
+  match self {
+    :acting => none
+    :storing(_, _) => :storing
+    :requesting(_) | :in_turn(_) => :waiting
+    :sending(_, _) => :printing
+  }
+}
+
 // A job, or a console's background task.
 type Runner {
+  name: Text,
   context: Context,            // Its urgency is that of its latest message.
   severity: Severity = :info,  // So is this.
   priority: Int,
-  delay: Delay,
   actions: List<Action> = [],
   next_action: Size = 0,
   phase: Phase = :acting,
   busy_for: Duration = 0s,
-  woke_at: Duration? = none,  // Its CPU's logging_time when it woke, or none while it's asleep.
-  stretch: Size? = none,      // Its latest one's index on its CPU. A background task has none.
+  is_awake: Bool = false,
 }
 
 type Screen { output: Output, partial_line: List<u8> = [] }
@@ -45,8 +54,8 @@ type Machine {
   scenario: Scenario,
   log: KernelLog,
   cpus: List<Cpu>,
-  runners: List<Runner>,           // The jobs come first, and then the background tasks.
-  stretches: List<List<Stretch>>,  // Those of each CPU, in the order that they woke.
+  runners: List<Runner>,  // The jobs come first, and then the background tasks.
+  ledger: Ledger,
   screens: List<Screen>,
   alarms: Heap<(Duration, Size)> = Heap(),
   now: ClockTime = 0s,
@@ -61,7 +70,6 @@ pub fn run(scenario: Scenario) -> Run {
     machine.pass_time(machine.time_to_next_event() else break)
   }
 
-  machine.charge_ended_stretches()
   Run {
     consoles: List.filled_by(scenario.consoles.size, console => {
       Output {
@@ -72,7 +80,7 @@ pub fn run(scenario: Scenario) -> Run {
         has_backlog: machine.log.has_backlog(console),
       }
     }),
-    delays: machine.runners[..scenario.jobs.size].map(runner => runner.delay),
+    delays: machine.ledger.delays(),
     elapsed: machine.now,
     panicked: machine.panicking.map(state => scenario.jobs[state.id].name),
   }
@@ -80,16 +88,16 @@ pub fn run(scenario: Scenario) -> Run {
 
 fn Machine.new(scenario: Scenario) -> Machine {
   jobs = scenario.jobs.map(job => Runner {
+    name: job.name,
     context: Context { cpu: job.cpu, urgency: urgency_of(job.kind) },
     priority: priority_of(job.kind),
-    delay: Delay { name: job.name },
     actions: job.actions,
   })
 
   background_tasks = scenario.consoles.map(device => Runner {
+    name: "background",
     context: Context { cpu: device.background_cpu, urgency: :background },
     priority: background_priority,
-    delay: Delay { name: "background" },
   })
 
   allowances = scenario.consoles.map(device => device.allowances)
@@ -99,10 +107,14 @@ fn Machine.new(scenario: Scenario) -> Machine {
     log: KernelLog.new(scenario.capacity, scenario.record_size, allowances, thresholds),
     cpus: List.filled(scenario.cpus, Cpu.new()),
     runners: jobs + background_tasks,
-    stretches: List.filled(scenario.cpus, List<Stretch>()),
+    ledger: Ledger.new(scenario),
     screens: scenario.consoles.map(device => Screen { output: Output { name: device.name } }),
   }
 }
+
+fn Machine.is_job(self, id: Size) -> Bool { id < @scenario.jobs.size }
+
+fn Machine.background_of(self, console: Size) -> Size { @scenario.jobs.size + console }
 
 // Time and scheduling
 
@@ -112,16 +124,16 @@ fn Machine.set_alarm(edit self, id: Size, after: Duration) {
 
 fn Machine.wake(edit self, id: Size) {
   edit runner = @runners[id]
-  edit cpu = @cpus[runner.context.cpu]
-  runner.woke_at = cpu.logging_time
-  cpu.make_ready(id, runner.priority)
+  runner.is_awake = true
+  @cpus[runner.context.cpu].make_ready(id, runner.priority)
+  if @is_job(id) { @ledger.begin_stretch(id, @now) }
 }
 
 fn Machine.suspend(edit self, id: Size) {
   edit runner = @runners[id]
-  runner.woke_at = none
-  if runner.stretch is some(index) { @stretches[runner.context.cpu][index].end = @now }
+  runner.is_awake = false
   @cpus[runner.context.cpu].finish_running()
+  if @is_job(id) { @ledger.end_stretch(id, @now) }
 }
 
 // Returns the context that the CPU is running, unless a panic has stopped it.
@@ -135,7 +147,6 @@ fn Machine.active(self, cpu: Size) -> Size? {
 // Lets each CPU take a step that needs no time to pass, and says whether any did.
 fn Machine.step_each_cpu(edit self) -> Bool {
   while @alarms.peek() is some((time, id)) and time <= @now {
-    @begin_stretch(id)
     @wake(id)
     @alarms.pop((a, b) => a < b)
   }
@@ -171,50 +182,10 @@ fn Machine.pass_time(edit self, span: Duration) {
     id = @active(cpu) else continue
     edit runner = @runners[id]
     if runner.phase is not :in_turn(_) { runner.busy_for -= span }
-    if runner.woke_at is none { continue }  // A panic has cut it short.
-    match runner.phase {
-      :acting => continue
-      :storing(_, _) => runner.delay.storing += span
-      :requesting(_) | :in_turn(_) => runner.delay.waiting += span
-      :sending(_, _) => runner.delay.printing += span
-    }
-
-    @cpus[cpu].logging_time += span
+    activity = runner.phase.activity() else continue
+    @ledger.add_cpu_logging(cpu, span)
+    if @is_job(id) { @ledger.add_job_logging(id, activity, span) }
   }
-}
-
-// Delays
-
-fn Machine.begin_stretch(edit self, id: Size) {
-  edit runner = @runners[id]
-  edit stretches = @stretches[runner.context.cpu]
-  runner.stretch = stretches.size
-  stretches.push(Stretch { job: id, priority: runner.priority, start: @now })
-}
-
-fn Machine.begin_work(edit self, id: Size, span: Duration) {
-  index = @runners[id].stretch else panic("only a job works")
-  @stretches[@runners[id].context.cpu][index].work += span
-  @enter(id, :acting, span)
-}
-
-// Charges each stretch for how much later it ended than it would have without logging.
-fn Machine.charge_ended_stretches(edit self) {
-  for stretches in @stretches {
-    ideal_ends = ends_without_logging(stretches)
-    for index, stretch in stretches {
-      if stretch.end is some(end) { @runners[stretch.job].delay.charge(end - ideal_ends[index]) }
-    }
-  }
-}
-
-// A stretch that a panic stops has no end to compare, so it's charged for all of its CPU's logging
-// since it woke.
-fn Machine.cut_short(edit self, id: Size) {
-  edit runner = @runners[id]
-  woke_at = runner.woke_at.take() else return
-  runner.delay.charge(@cpus[runner.context.cpu].logging_time - woke_at)
-  runner.delay.is_cut_short = true
 }
 
 // What a context does
@@ -241,7 +212,10 @@ fn Machine.begin_action(edit self, id: Size) {
   action = @runners[id].actions.get(@runners[id].next_action) else return @suspend(id)
   @runners[id].next_action += 1
   match action {
-    :work(span) => @begin_work(id, span)
+    :work(span) => {
+      @ledger.add_work(id, span)
+      @enter(id, :acting, span)
+    }
     :sleep(span) => {
       @suspend(id)
       @set_alarm(id, span)
@@ -266,9 +240,7 @@ fn Machine.start_panic(edit self, id: Size) {
   _ = @log.start_panic(@runners[id].context.cpu) else panic("nothing else acts after a panic")
   @panicking = Panic { id }
   @alarms.clear()
-  for other in 0..@runners.size {
-    if other != id { @cut_short(other) }
-  }
+  @ledger.cut_others_short(id)
 }
 
 // Writes half of the text, so that whoever runs meanwhile meets a half-written record.
@@ -351,7 +323,7 @@ fn Machine.begin_chunk(edit self, id: Size, visit: Visit) -> Bool {
 fn Machine.trace_turn(edit self, id: Size, console: Size) -> Size {
   runner = @runners[id]
   edit turns = @screens[console].output.turns
-  (name, urgency) = (runner.delay.name, runner.context.urgency)
+  (name, urgency) = (runner.name, runner.context.urgency)
   turns.push(TurnTaken { time: @now, name, urgency, bytes: 0, ending: :taken_over })
   turns.size - 1
 }
@@ -381,12 +353,10 @@ fn Machine.end_visit(edit self, id: Size, console: Size) {
   @wake_background(console)
 }
 
-fn Machine.background_of(self, console: Size) -> Size { @scenario.jobs.size + console }
-
 // Wakes the console's background task, if it's called for and is asleep.
 fn Machine.wake_background(edit self, console: Size) {
   background = @background_of(console)
-  if @log.needs_background(console) and @runners[background].woke_at is none {
+  if @log.needs_background(console) and not @runners[background].is_awake {
     @enter(background, :requesting(console))
     @wake(background)
   }
