@@ -13,20 +13,23 @@ type ClockTime = Duration where 0s <= it < longest_duration
 // A context's dealings with one console. Its turn enters the trace with its first chunk.
 type Visit { console: Size, turn: Turn, deadline: Duration, trace_index: Size? = none }
 
-// What a context does next, once it's no longer busy.
+// What a context does next, once it's no longer busy. After storing a message, a logger makes a
+// round of the consoles that want it. The end of the round is a step of its own, as a request is,
+// so other contexts that are due at that moment get to run first.
 type Phase =
   | acting
   | storing(Reservation, Text)
-  | requesting(Size)
+  | requesting(Size)  // This holds the console.
   | in_turn(Visit)
-  | sending(Visit, Size)
+  | sending(Visit, Size)  // This holds the index of the chunk's byte that's going out.
+  | ending_round
 
 // Returns how time in this phase is spent on logging, or none if it's the job's own work.
 fn Phase.activity(self) -> Activity? {
   match self {
     :acting => none
     :storing(_, _) => :storing
-    :requesting(_) | :in_turn(_) => :waiting
+    :requesting(_) | :in_turn(_) | :ending_round => :waiting
     :sending(_, _) => :printing
   }
 }
@@ -198,6 +201,7 @@ fn Machine.step(edit self, id: Size) -> Bool {
     :requesting(console) => @request_turn(id, console)
     :in_turn(visit) => return @begin_chunk(id, visit)
     :sending(visit, at) => @finish_byte(id, visit, at)
+    :ending_round => @end_round(id)
   }
 
   true
@@ -267,16 +271,18 @@ fn Machine.finish_record(edit self, id: Size, reservation: Reservation, text: St
   @go_to_console(id, 0)
 }
 
-// Sends a logger to the first console, from this one on, that wants its message.
+// Sends a logger to the first console, from this one on, that wants its message. If there's none,
+// its round is over.
 fn Machine.go_to_console(edit self, id: Size, first: Size) {
   (context, severity) = (@runners[id].context, @runners[id].severity)
-  var console = first
-  while console < @screens.size and not @log.wants(console, context, severity) { console += 1 }
-  @enter(id, :requesting(console))
+  for console in first..@screens.size {
+    if @log.wants(console, context, severity) { return @enter(id, :requesting(console)) }
+  }
+
+  @enter(id, :ending_round)
 }
 
 fn Machine.request_turn(edit self, id: Size, console: Size) {
-  if console == @screens.size { return @end_round(id) }
   context = @runners[id].context
   is_seizing = @panicking?.is_seizing == true
   granted = if is_seizing {
@@ -290,7 +296,8 @@ fn Machine.request_turn(edit self, id: Size, console: Size) {
   @enter(id, :in_turn(Visit { console, turn, deadline }))
 }
 
-// Carries on after a logger has been to every console that wants its message.
+// A logger goes on to its next action. A panic makes a second round, to seize the consoles that it
+// didn't get, and that ends the run.
 fn Machine.end_round(edit self, id: Size) {
   edit state = @panicking else return @enter(id, :acting)
   if state.is_seizing { return @suspend(id) }
