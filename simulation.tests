@@ -1,19 +1,26 @@
 import unicode
 
-const serial = Device {
-  name: "serial",
-  byte_time: 1ms,
+const port = Device { name: "port", byte_time: 1ms }
+const warnings_port = Device { ..port, threshold: :warning }
+const recorder = Device { name: "recorder", byte_time: 10us }
+
+const short_turn_port = Device {
+  ..port,
   allowances: Allowances { background: 100, task: 8, interrupt: 4, emergency: 40 },
 }
 
-fn on_two_cpus(jobs: [Job]) -> Scenario {
-  Scenario { cpus: 2, store_time: 1ms, consoles: [serial], jobs: copy jobs }
+// The port is the only console, and every setting but the number of CPUs has its default.
+fn with_defaults(jobs: [Job], cpus: Count = 2) -> Scenario {
+  Scenario { cpus, consoles: [port], jobs: copy jobs }
 }
 
-// Only printing takes time here, and the console has the default allowances.
 fn with_instant_storing(jobs: [Job]) -> Scenario {
-  consoles = [Device { name: "serial", byte_time: 1ms }].list()
-  Scenario { cpus: 2, store_time: 0s, consoles, jobs: copy jobs }
+  Scenario { ..with_defaults(jobs), store_time: 0s }
+}
+
+// A turn ends within a line, and a record stays half written for long enough to be interrupted.
+fn with_short_turns_and_slow_storing(jobs: [Job]) -> Scenario {
+  Scenario { ..with_defaults(jobs), consoles: [short_turn_port], store_time: 1ms }
 }
 
 fn texts(output: Output) -> List<Text> { output.lines.map(line => line.text) }
@@ -25,7 +32,7 @@ fn turns(output: Output) -> List<(Text, Int, Ending)> {
 fn urgencies(output: Output) -> List<Urgency> { output.turns.map(turn => turn.urgency) }
 
 test "duty passes from a task to a waiting one, and then to the background task" {
-  outcome = run(on_two_cpus([
+  outcome = run(with_short_turns_and_slow_storing([
     Job { name: "a", actions: [:log("first line")] },
     Job { name: "b", cpu: 1, start: 2ms, actions: [:log("second line")] },
   ]))
@@ -47,13 +54,14 @@ test "a waiter leaves when its patience runs out" {
     Job { name: "b", cpu: 1, start: 2ms, actions: [:log("second line")] },
   ]
 
-  outcome = run(Scenario { ..on_two_cpus(jobs), patience: 2500us, urgent_patience: 2500us })
+  scenario = with_short_turns_and_slow_storing(jobs)
+  outcome = run(Scenario { ..scenario, patience: 2500us, urgent_patience: 2500us })
   expect outcome.delays[1].waiting == 2500us and outcome.delays[1].printing == 0s
   expect texts(outcome.consoles[0]) == ["#0 first line", "#1 second line"]
 }
 
 test "a task that never logs is only held up by the background task's current chunk" {
-  outcome = run(on_two_cpus([
+  outcome = run(with_short_turns_and_slow_storing([
     Job { name: "a", cpu: 1, actions: [:log("a line that takes a long time to print")] },
     Job { name: "quiet", start: 10ms, actions: [:work(5ms), :sleep(2ms), :work(5ms)] },
   ]))
@@ -113,7 +121,7 @@ test "a stretch that a panic cuts short adds to the job's earlier ones" {
 test "a slow console misses records that a fast one prints" {
   fast = Device { name: "fast", byte_time: 1us }
   jobs = [Job { name: "a", actions: List.filled_by(6, n => Action.log("message {n}")) }]
-  outcome = run(Scenario { capacity: 1, consoles: [fast, serial], jobs })
+  outcome = run(Scenario { capacity: 1, consoles: [fast, short_turn_port], jobs })
   expect outcome.consoles[0].lines.size == 6 and outcome.consoles[0].missed == 0
   expect outcome.consoles[1].missed == 2
   expect texts(outcome.consoles[1]) == [
@@ -128,15 +136,11 @@ test "a slow console misses records that a fast one prints" {
 
 test "a scenario may be empty, but can't name a CPU that it lacks" {
   expect run(Scenario { consoles: [], jobs: [] }) == Run { consoles: [], delays: [], elapsed: 0s }
-  expect run(on_two_cpus([Job { name: "a", cpu: 2, actions: [] }])) fails NoSuchCpu {
-    name: "a",
-    cpu: 2,
-  }
+  stray_job = with_short_turns_and_slow_storing([Job { name: "a", cpu: 2, actions: [] }])
+  expect run(stray_job) fails NoSuchCpu { name: "a", cpu: 2 }
 
-  expect run(Scenario {
-    consoles: [Device { ..serial, background_cpu: 1 }],
-    jobs: [],
-  }) fails NoSuchCpu { name: "serial", cpu: 1 }
+  stray_task = Scenario { consoles: [Device { ..short_turn_port, background_cpu: 1 }], jobs: [] }
+  expect run(stray_task) fails NoSuchCpu { name: "port", cpu: 1 }
 }
 
 test "nested interrupts log while the records below them are half written" {
@@ -147,16 +151,17 @@ test "nested interrupts log while the records below them are half written" {
     Job { name: "late", kind: :interrupt(1), start: 800us, actions: [:log("not nested")] },
   ]
 
-  expect texts(run(on_two_cpus(jobs)).consoles[0])
+  expect texts(run(with_short_turns_and_slow_storing(jobs)).consoles[0])
     == ["#0 inner", "#1 middle", "#2 not nested", "#3 outer"]
 
   // With two slots, the third writer finds both of them taken.
-  expect run(Scenario { ..on_two_cpus(jobs[..3]), capacity: 2 }).consoles[0].missed == 1
+  scenario = Scenario { ..with_short_turns_and_slow_storing(jobs[..3]), capacity: 2 }
+  expect run(scenario).consoles[0].missed == 1
 }
 
 test "an emergency takes over at the end of a chunk, on its own CPU or another" {
   cpu = Size(each(0, 1))
-  outcome = run(on_two_cpus([
+  outcome = run(with_short_turns_and_slow_storing([
     Job { name: "task", actions: [:log("routine")] },
     Job { name: "brakes", kind: :interrupt(1), cpu, start: 2ms, actions: [:emergency("no air")] },
   ]))
@@ -202,7 +207,7 @@ test "each wait has the limit for its message's urgency, which is 100 ms by defa
 }
 
 test "an NMI that lands inside a chunk neither takes the console nor waits for it" {
-  outcome = run(on_two_cpus([
+  outcome = run(with_short_turns_and_slow_storing([
     Job { name: "task", actions: [:log("routine")] },
     Job { name: "watchdog", kind: :nmi, start: 2ms, actions: [:emergency("late")] },
   ]))
@@ -220,9 +225,9 @@ test "nested interrupts on two CPUs don't wait for each other's consoles" {
   ]
 
   // Each low interrupt is at a safe point on a different console when its high one starts to log.
-  device = Device { ..serial, allowances: Allowances { interrupt: 16 } }
+  device = Device { ..short_turn_port, allowances: Allowances { interrupt: 16 } }
   scenario = Scenario {
-    ..on_two_cpus(jobs),
+    ..with_short_turns_and_slow_storing(jobs),
     consoles: [device, device],
     patience: 1h,
     urgent_patience: 1h,
@@ -251,7 +256,7 @@ test "an NMI logs as an interrupt" {
 }
 
 test "a task doesn't wait behind an emergency" {
-  outcome = run(on_two_cpus([
+  outcome = run(with_short_turns_and_slow_storing([
     Job { name: "brakes", actions: [:emergency("no air")] },
     Job { name: "task", cpu: 1, start: 2ms, actions: [:log("routine")] },
   ]))
@@ -261,7 +266,7 @@ test "a task doesn't wait behind an emergency" {
 }
 
 test "the highest interrupt is masked during a chunk, so it takes over at the safe point" {
-  outcome = run(on_two_cpus([
+  outcome = run(with_short_turns_and_slow_storing([
     Job { name: "task", actions: [:log("routine")] },
     Job { name: "timer", kind: :interrupt(255), start: 2ms, actions: [:log("tick")] },
   ]))
@@ -272,7 +277,7 @@ test "the highest interrupt is masked during a chunk, so it takes over at the sa
 }
 
 test "ready jobs run from the highest down, and equal ones in the order that they woke" {
-  outcome = run(on_two_cpus([
+  outcome = run(with_short_turns_and_slow_storing([
     Job { name: "busy", kind: :nmi, actions: [:work(5ms)] },
     Job { name: "second task", start: 2ms, actions: [:log("d")] },
     Job { name: "first task", start: 1ms, actions: [:log("c")] },
@@ -300,25 +305,26 @@ test "a logger that's refused a slot reports it without waiting for the stalled 
     Job { name: "refused", cpu: 1, start: 1ms, actions: [:emergency("no room")] },
   ]
 
-  output = run(Scenario { ..on_two_cpus(jobs), capacity: 1 }).consoles[0]
+  output = run(Scenario { ..with_short_turns_and_slow_storing(jobs), capacity: 1 }).consoles[0]
   expect output.lines[0] == Line { time: 33ms, text: "** missed 1 record, 1 in all **" }
 }
 
 test "records are cut at the scenario's size" {
   jobs = [Job { name: "a", actions: [:log("fits"), :log("too long")] }]
-  expect texts(run(Scenario { ..on_two_cpus(jobs), record_size: 4 }).consoles[0])
-    == ["#0 fits", "#1 too  [truncated]"]
+  scenario = Scenario { ..with_short_turns_and_slow_storing(jobs), record_size: 4 }
+  expect texts(run(scenario).consoles[0]) == ["#0 fits", "#1 too  [truncated]"]
 }
 
 test "each console has its own chunk size, and its own CPU for the background task" {
-  second = Device { ..serial, chunk_size: 10, background_cpu: 1 }
+  second = Device { ..short_turn_port, chunk_size: 10, background_cpu: 1 }
   jobs = [
     Job { name: "a", actions: [:log("a line that takes a long time to print"), :work(1s)] },
     Job { name: "quiet", cpu: 1, start: 18ms, actions: [:work(1ms)] },
   ]
 
   // The second console's background task starts at 17 ms, and the first one's has to wait for a.
-  outcome = run(Scenario { ..on_two_cpus(jobs), consoles: [serial, second] })
+  scenario = with_short_turns_and_slow_storing(jobs)
+  outcome = run(Scenario { ..scenario, consoles: [short_turn_port, second] })
   expect outcome.delays[1].held_up() == 9ms
   expect outcome.consoles.map(output => output.turns[1].time) == [1017ms, 17ms]
 }
@@ -326,7 +332,7 @@ test "each console has its own chunk size, and its own CPU for the background ta
 const restart_notice = "** cut off by a panic, printing again **"
 
 test "a panic lets another CPU finish its chunk, prints everything, and ends the run" {
-  outcome = run(on_two_cpus([
+  outcome = run(with_short_turns_and_slow_storing([
     Job { name: "task", actions: [:log("routine"), :log("never")] },
     Job { name: "fault", cpu: 1, start: 2ms, actions: [:panic("halt"), :log("never")] },
     Job { name: "later", cpu: 1, start: 1h, actions: [:log("never")] },
@@ -351,13 +357,14 @@ test "a panic that runs out of patience halts the other CPU before it seizes the
     Job { name: "fault", cpu: 1, start: 1500us, actions: [:panic("halt")] },
   ]
 
-  outcome = run(Scenario { ..on_two_cpus(jobs), patience: 1ms, urgent_patience: 1ms })
+  scenario = with_short_turns_and_slow_storing(jobs)
+  outcome = run(Scenario { ..scenario, patience: 1ms, urgent_patience: 1ms })
   expect texts(outcome.consoles[0]) == ["#0", restart_notice, "#0 routine", "#1 halt"]
 }
 
 test "a panic seizes a console whose owner was interrupted inside a chunk" {
   cpu = Size(each(0, 1))
-  outcome = run(on_two_cpus([
+  outcome = run(with_short_turns_and_slow_storing([
     Job { name: "task", actions: [:log("routine")] },
     Job { name: "hang", kind: :nmi, start: 3500us, actions: [:work(1ms), :panic("halt")] },
     Job { name: "fault", kind: :nmi, cpu, start: 4ms, actions: [:panic("halt")] },
@@ -373,13 +380,14 @@ test "a panic prints on the consoles that are safe before it seizes one" {
     Job { name: "fault", kind: :nmi, start: 2500us, actions: [:panic("halt")] },
   ]
 
-  outcome = run(Scenario { ..on_two_cpus(jobs), consoles: [serial, serial] })
+  scenario = with_short_turns_and_slow_storing(jobs)
+  outcome = run(Scenario { ..scenario, consoles: [short_turn_port, short_turn_port] })
   expect texts(outcome.consoles[1]) == ["#0 routine", "#1 halt"]
   expect outcome.consoles[0].turns[1].time == outcome.consoles[1].lines[1].time
 }
 
 test "a record that a panic interrupts is reported, and not printed" {
-  outcome = run(on_two_cpus([
+  outcome = run(with_short_turns_and_slow_storing([
     Job { name: "task", actions: [:log("half written")] },
     Job { name: "fault", kind: :interrupt(0), start: 500us, actions: [:panic("halt")] },
   ]))
@@ -388,12 +396,13 @@ test "a record that a panic interrupts is reported, and not printed" {
 }
 
 test "a run's text shows the output, the turns and the delays" {
-  expect run(on_two_cpus([Job { name: "engine", actions: [:log("started")] }])).text() == """
-    Console serial
+  jobs = [Job { name: "engine", actions: [:log("started")] }]
+  expect run(with_short_turns_and_slow_storing(jobs)).text() == """
+    Console port
         ms  line
     12.000  #0 started
 
-    Turns on serial
+    Turns on port
        ms  who         urgency     bytes  ending
     1.000  engine      task            8  left to background
     9.000  background  background      3  caught up
@@ -405,9 +414,6 @@ test "a run's text shows the output, the turns and the delays" {
     Ended at 12.000 ms.
     """
 }
-
-const port = Device { name: "port", byte_time: 1ms, threshold: :warning }
-const recorder = Device { name: "recorder", byte_time: 10us }
 
 test "a logger neither waits nor prints on a console that skips its message" {
   jobs = [
@@ -421,7 +427,7 @@ test "a logger neither waits nor prints on a console that skips its message" {
     },
   ]
 
-  outcome = run(Scenario { cpus: 2, store_time: 0s, consoles: [port], jobs })
+  outcome = run(Scenario { cpus: 2, store_time: 0s, consoles: [warnings_port], jobs })
   expect outcome.delays[1] == Delay { name: "timer" }
   expect turns(outcome.consoles[0])
     == [("task", 64, :left_to_background), ("background", 12, :caught_up)]
@@ -432,7 +438,7 @@ test "a logger neither waits nor prints on a console that skips its message" {
 test "an emergency reaches the slow port amid chatter that only the recorder prints" {
   actions = List.filled(200, Action.log_at(:debug, "tick")) + [Action.emergency("skid")].list()
   jobs = [Job { name: "task", actions }]
-  outcome = run(Scenario { store_time: 0s, consoles: [port, recorder], jobs })
+  outcome = run(Scenario { store_time: 0s, consoles: [warnings_port, recorder], jobs })
   expect outcome.consoles[0].lines == [Line { time: 32900us, text: "#200 skid" }]
   expect outcome.consoles[1].lines.size == 201
   expect outcome.consoles[1].lines[200] == Line { time: 33ms, text: "#200 skid" }
@@ -449,7 +455,7 @@ test "a logger that's refused a slot only goes to the consoles that wanted its m
   ]
 
   // The port has the end of the first line left, and its background task can't run.
-  consoles = [port, recorder].list()
+  consoles = [warnings_port, recorder].list()
   outcome = run(Scenario { cpus: 2, capacity: 1, store_time: 1ms, consoles, jobs })
   visited = outcome.consoles.map(output => output.turns.any(turn => turn.name == "refused"))
   expect visited == [severity == :warning, true]
@@ -463,7 +469,7 @@ test "a skipped message doesn't wake the background task for somebody else's lin
   ]
 
   // The NMI lands while the task is on the recorder, and has yet to get to the port.
-  outcome = run(Scenario { cpus: 2, store_time: 0s, consoles: [recorder, port], jobs })
+  outcome = run(Scenario { cpus: 2, store_time: 0s, consoles: [recorder, warnings_port], jobs })
   expect turns(outcome.consoles[1]) == [("a", 9, :caught_up)]
 }
 
@@ -498,7 +504,7 @@ test "a run may end with a console still paused" {
   jobs = [Job { name: "a", actions: [:pause(0), :log("a")] }]
   outcome = run(Scenario { ..with_instant_storing(jobs), cpus: 1, capacity: 8 })
   expect outcome.elapsed == 0s
-  expect outcome.consoles == [Output { name: "serial", is_paused: true, has_backlog: true }]
+  expect outcome.consoles == [Output { name: "port", is_paused: true, has_backlog: true }]
 }
 
 test "a scenario can't name a console that it lacks" {
@@ -544,14 +550,9 @@ test "a panic prints on a console that was paused partway through a line" {
     == [Line { time: 18ms, text: "#0 abcdefgh" }, Line { time: 26ms, text: "#1 halt" }]
 }
 
-// The port and the settings have their defaults.
-fn on_plain_port(cpus: Count, jobs: [Job]) -> Scenario {
-  Scenario { cpus, consoles: [Device { name: "port", byte_time: 1ms }], jobs: copy jobs }
-}
-
 // Without the panic, a's work would end at 110.005 ms, and b's at 111.005 ms.
 fn with_panic_at(start: Span) -> Scenario {
-  on_plain_port(cpus: 2, jobs: [
+  with_defaults([
     Job { name: "a", actions: [:log("x".repeat(56)), :work(50ms)] },
     Job { name: "b", start: 61ms, actions: [:work(1ms)] },
     Job { name: "p", cpu: 1, start, actions: [:panic("halt")] },
@@ -573,7 +574,7 @@ test "a panic cuts short no job that has already ended" {
 }
 
 fn with_two_slots(actions: List<Action>) -> Scenario {
-  Scenario { ..on_plain_port(cpus: 1, jobs: [Job { name: "a", actions }]), capacity: 2 }
+  Scenario { ..with_defaults([Job { name: "a", actions }], cpus: 1), capacity: 2 }
 }
 
 test "a run says that a console is still paused, unless it was resumed" {
@@ -589,7 +590,11 @@ test "a run says that a console is still paused, unless it was resumed" {
 }
 
 test "a paused console has no more to print if it skipped the message" {
-  scenario = Scenario { ..with_two_slots([:pause(0), :log_at(:debug, "a")]), consoles: [port] }
+  scenario = Scenario {
+    ..with_two_slots([:pause(0), :log_at(:debug, "a")]),
+    consoles: [warnings_port],
+  }
+
   expect run(scenario).text().starts_with("Console port\nms  line\nSkipped: 1\nStill paused.\n\n")
 }
 
@@ -600,7 +605,7 @@ test "a console is still paused after a panic has printed on it" {
 
 test "a run's text keeps a tab, and shows the code of a character that's unsafe to print" {
   actions: List<Action> = [:log("rpm\t1450"), :log("a\u{200f}b"), :log("c\u{9b}d")]
-  outcome = run(on_plain_port(cpus: 1, jobs: [Job { name: "a", actions }]))
+  outcome = run(with_defaults([Job { name: "a", actions }], cpus: 1))
   expect texts(outcome.consoles[0]) == ["#0 rpm\t1450", "#1 a\u{200f}b", "#2 c\u{9b}d"]
   expect outcome.text().lines()[1..5]
     == ["    ms  line", "12.005  #0 rpm\t1450", `21.010  #1 a\u{200f}b`, `29.015  #2 c\u{9b}d`]
@@ -633,7 +638,7 @@ const longest = Duration.from_ms(Int.max_value())
 
 // The NMI is stopped by the panic, so the task below it never finishes its chunk.
 fn with_stuck_chunk(nmi_work: Span) -> Scenario {
-  on_plain_port(cpus: 2, jobs: [
+  with_defaults([
     Job { name: "task", actions: [:log("hello")] },
     Job { name: "nmi", kind: :nmi, start: 1500us, actions: [:work(nmi_work)] },
     Job { name: "fault", cpu: 1, start: 2ms, actions: [:panic("halt")] },
@@ -643,9 +648,9 @@ fn with_stuck_chunk(nmi_work: Span) -> Scenario {
 test "a run is refused if its clock would reach the longest duration" {
   scenario = each(
     Scenario { ..with_stuck_chunk(5ms), urgent_patience: longest },
-    on_plain_port(cpus: 1, jobs: [Job { name: "a", actions: [:sleep(longest), :log("a")] }]),
-    on_plain_port(cpus: 1, jobs: [Job { name: "a", actions: [:work(longest)] }]),
-    on_plain_port(cpus: 1, jobs: [Job { name: "a", start: longest, actions: [] }]),
+    with_defaults([Job { name: "a", actions: [:sleep(longest), :log("a")] }], cpus: 1),
+    with_defaults([Job { name: "a", actions: [:work(longest)] }], cpus: 1),
+    with_defaults([Job { name: "a", start: longest, actions: [] }], cpus: 1),
   )
 
   message = run(scenario).text() catch e { "{e}" }
@@ -664,7 +669,7 @@ test "work may be as long as the longest duration, if a panic stops it" {
 }
 
 test "a patience may be the longest duration, if no wait takes that long" {
-  scenario = on_plain_port(cpus: 2, jobs: [
+  scenario = with_defaults([
     Job { name: "engine", actions: [:work(2ms), :log("engine started")] },
     Job { name: "abs", kind: :interrupt(1), cpu: 1, start: 5ms, actions: [:emergency("skid")] },
   ])
@@ -674,19 +679,19 @@ test "a patience may be the longest duration, if no wait takes that long" {
 }
 
 test "a panic prints on the consoles in the scenario's order" {
-  scenario = on_plain_port(cpus: 1, jobs: [Job { name: "a", actions: [:panic("halt")] }])
-  slow = scenario.consoles[0]
-  expect run(Scenario { ..scenario, consoles: [slow, recorder] }).consoles
-      .map(output => output.lines)
-    == [[Line { time: 8005us, text: "#0 halt" }], [Line { time: 8085us, text: "#0 halt" }]]
-  expect run(Scenario { ..scenario, consoles: [recorder, slow] }).consoles
-      .map(output => output.lines)
-    == [[Line { time: 85us, text: "#0 halt" }], [Line { time: 8085us, text: "#0 halt" }]]
+  scenario = with_defaults([Job { name: "a", actions: [:panic("halt")] }], cpus: 1)
+  port_first = run(Scenario { ..scenario, consoles: [port, recorder] })
+  expect port_first.consoles[0].lines == [Line { time: 8005us, text: "#0 halt" }]
+  expect port_first.consoles[1].lines == [Line { time: 8085us, text: "#0 halt" }]
+
+  recorder_first = run(Scenario { ..scenario, consoles: [recorder, port] })
+  expect recorder_first.consoles[0].lines == [Line { time: 85us, text: "#0 halt" }]
+  expect recorder_first.consoles[1].lines == [Line { time: 8085us, text: "#0 halt" }]
 }
 
 test "an emergency's line waits for a task's work, if the background task shares its CPU" {
   (background_cpu, time) = each<(Size, Duration)>((0, 10_112_010us), (1, 112_010us))
-  var scenario = on_plain_port(cpus: 2, jobs: [
+  var scenario = with_defaults([
     Job { name: "task", actions: [:log("x".repeat(100)), :work(10s)] },
     Job { name: "abs", kind: :nmi, start: 2ms, actions: [:emergency("skid")] },
   ])
@@ -696,7 +701,7 @@ test "an emergency's line waits for a task's work, if the background task shares
 }
 
 test "a console stands still if its turn passes to an interrupted waiter" {
-  output = run(on_plain_port(cpus: 2, jobs: [
+  output = run(with_defaults([
     Job { name: "a", actions: [:log("x".repeat(100))] },
     Job { name: "b", cpu: 1, start: 1ms, actions: [:log("b")] },
     Job { name: "busy", kind: :interrupt(1), cpu: 1, start: 2ms, actions: [:work(1s)] },
@@ -708,13 +713,13 @@ test "a console stands still if its turn passes to an interrupted waiter" {
 }
 
 test "a run sees out a job's last sleep, which is no part of its delay" {
-  outcome = run(on_plain_port(cpus: 1, jobs: [Job { name: "a", actions: [:log("a"), :sleep(1s)] }]))
+  outcome = run(with_defaults([Job { name: "a", actions: [:log("a"), :sleep(1s)] }], cpus: 1))
   expect outcome.consoles[0].lines == [Line { time: 5005us, text: "#0 a" }]
   expect outcome.delays[0].total == 5005us and outcome.elapsed == 1_005_005us
 }
 
 test "a scenario can't name a console that it lacks, even in an action that's never reached" {
   jobs = [Job { name: "a", actions: [:panic("halt"), :pause(1)] }]
-  message = run(on_plain_port(cpus: 1, jobs)).text() catch e { "{e}" }
+  message = run(with_defaults(jobs, cpus: 1)).text() catch e { "{e}" }
   expect message == "a pauses or resumes console 1, which the scenario doesn't have"
 }
