@@ -99,6 +99,29 @@ fn expect_losses(delay: Delay, losses: [Duration]) {
   expect (delay.name, delay.total, delay.worst) == (delay.name, total, worst)
 }
 
+// `outcome` is a run of the `calm` scenario in which one job, the culprit, panics after its last
+// action. It gets there at `moment`.
+data PanicRun { calm: Scenario, culprit: Size, moment: Duration, outcome: Run }
+
+fn random_panic(seed: u64) -> PanicRun {
+  var rng = random.new(seed)
+  calm = random_scenario(edit rng)
+  culprit = rng.below(calm.jobs.size)
+  moment = time_after(calm, culprit, calm.jobs[culprit].actions.size)
+  var scenario = copy calm
+  scenario.jobs[culprit].actions.push(:panic("halt"))
+  PanicRun { calm, culprit, moment, outcome: simulation.run(scenario) }
+}
+
+fn named_as_cut_short(outcome: Run) -> List<Text> {
+  for line in outcome.text().lines() {
+    names = line.strip_prefix("Cut short by the panic: ") else continue
+    return names.split_text(", ").map(name => copy name)
+  }
+
+  []
+}
+
 test "a job's delay is how much later its stretches end than they would without logging" (
   seed: u64,
 ) {
@@ -112,13 +135,7 @@ test "a job's delay is how much later its stretches end than they would without 
 }
 
 test "a panic adds to its own job's delay, and keeps those of the stretches before it" (seed: u64) {
-  var rng = random.new(seed)
-  calm = random_scenario(edit rng)
-  culprit = rng.below(calm.jobs.size)
-  moment = time_after(calm, culprit, calm.jobs[culprit].actions.size)
-  var scenario = copy calm
-  scenario.jobs[culprit].actions.push(:panic("halt"))
-  outcome = simulation.run(scenario)
+  PanicRun { calm, culprit, moment, outcome } = random_panic(seed)
 
   stretches = timed_stretches(calm)
   for id, delay in outcome.delays {
@@ -144,25 +161,10 @@ test "where nobody logs, nobody is delayed" (seed: u64) {
   expect simulation.run(scenario).delays == scenario.jobs.map(job => Delay { name: job.name })
 }
 
-fn named_as_cut_short(outcome: Run) -> List<Text> {
-  for line in outcome.text().lines() {
-    names = line.strip_prefix("Cut short by the panic: ") else continue
-    return names.split_text(", ").map(name => copy name)
-  }
-
-  []
-}
-
 test "a delay is complete unless the run says that a panic cut it short" (seed: u64) {
-  var rng = random.new(seed)
-  calm = random_scenario(edit rng)
-  culprit = rng.below(calm.jobs.size)
-  moment = time_after(calm, culprit, calm.jobs[culprit].actions.size)
-  var scenario = copy calm
-  scenario.jobs[culprit].actions.push(:panic("halt"))
-  outcome = simulation.run(scenario)
+  PanicRun { calm, culprit, moment, outcome } = random_panic(seed)
   named = named_as_cut_short(outcome)
-  expect named.is_sorted() and not named.has(scenario.jobs[culprit].name)
+  expect named.is_sorted() and not named.has(calm.jobs[culprit].name)
   expect named_as_cut_short(simulation.run(calm)) == []
 
   // A stretch that ends just as the panic comes may count either way. So may one that begins then
