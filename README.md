@@ -1,23 +1,28 @@
 # anylog
-A kernel log that takes messages from tasks and nested interrupts, shares out the chore of printing them, and lets a panic take over safely. It comes with a simulator that shows what each console printed, and how long each task was delayed.
+anylog is a kernel log for a computer with slow consoles, such as a truck's 9600 baud diagnostic port. On such a computer, a task that logs one line can get stuck printing everyone else's. This log takes messages from tasks and nested interrupts, limits how much each of them has to print, and lets a panic take over safely. It comes with a simulator that shows what each console printed, and how long each task was delayed.
+
+Add it to your project with the first command, or run its demo from this folder with the second.
 
     stet add PATH/TO/THIS/FOLDER truck/anylog
     stet build demo/main.stet -o tmp/demo && tmp/demo
 
-In the demo, a truck's steering task logs one line to a 9600 baud port just before the tire sensors flood it. That costs it 17 ms, where a turn with no limit would cost 233 ms.
+In the demo, the steering task logs one line just before the tire sensors flood the port. That costs it 17 ms, where printing with no limit would cost 233 ms.
+
+Read the [warnings](#warnings) before you rely on the log. The last section says [what's proved, and what's only tested](#whats-proved-and-whats-only-tested).
 
 ## How it works
-- **Records** go in a fixed number of slots. One is reserved, written and then committed, and only then gets its number, so an interrupted writer holds up nobody. A full log overwrites a record that no console needs, or else the oldest of the least severe.
-- **A message has a severity:** `:debug`, `:info`, `:warning` or `:error`. One from an emergency or a panic counts as more severe than any of those.
-- **Each console** has its own position, and skips the records below its threshold. It prints `** missed 2 records, 3 in all **` if it loses any that it wanted.
-- **Whoever logs takes a turn** at printing, of at most their allowance in bytes. Then the console passes to a logger that's waiting, or is left to a background task. The next owner carries on from the same byte.
-- **A more urgent context takes over** at a safe point, which is any moment between two chunks. From least to most urgent, they are `:background`, `:task`, `:interrupt`, `:emergency` and `:panic`. All interrupts and NMIs are equally urgent, so one that can't wait should raise an emergency.
-- **A turn can give up** if its device fails. Its chunk counts as not sent, and is left to whoever prints next.
-- **A console can be paused** while its wire is borrowed. It then gives no turn, even to an emergency, and carries on from the same byte when it's resumed.
-- **A panic** shuts out everyone else and has no allowance. As a last resort it can seize a console in the middle of a chunk, and then prints that line again. It prints on a paused console too.
+A *context* is whoever calls the log. It has a CPU and an *urgency*, which from least to most is `:background`, `:task`, `:interrupt`, `:emergency` or `:panic`.
 
-## Using the log
-Each call is one short step, and other contexts may run between any two. The package has no atomics, so on real hardware it's up to you to keep two steps from overlapping. The slow part, sending the bytes, happens between steps.
+The log keeps each message as a *record*, in one of a fixed number of slots. A writer reserves a record, writes it and commits it. Only then does the record get its number and its place in the order of printing, so an interrupted writer holds up nobody.
+
+Each *console* prints the records at its own pace, and all that it has left to print is its *backlog*. It misses a record that's overwritten before it begins it, is abandoned by its writer, or is refused because every slot is being written. It then prints a report, such as `** missed 2 records, 3 in all **`.
+
+Whoever logs a message takes a *turn* at printing the backlog, and is the console's *owner* meanwhile. A turn has an *allowance*, which is the most bytes that it may print on that console. When that's spent, the console passes to a logger that's waiting for it, or is left to a background task that you provide. The next owner carries on from the same byte.
+
+An owner gives its device a few bytes at a time, and each such piece is a *chunk*. A chunk is *in flight* while the device is sending it, and any other moment is a *safe point*. A more urgent context can take over the console at a safe point, so smaller chunks let an emergency in sooner.
+
+## Logging and printing
+Each call is one short step, and other contexts may run between any two. The slow part, sending the bytes, happens between steps. In this example, an interrupt cuts in on a task's message. The task then prints its allowance of 16 bytes, and the background task prints the rest.
 
 ```stet
 import truck/anylog { Allowances, Context, KernelLog }
@@ -59,12 +64,19 @@ the task sent 16 bytes
 #1 oil pressure is low
 ```
 
-Put a limit on how long you try again after `:wait`, and then `leave`. An owner that has hung, or is held up by an interrupt, keeps its console meanwhile. This matters most in a panic.
+When a logger has finished, wake the background task if the console `needs_background`.
 
-To panic, get a context from `start_panic(cpu)`, log with it, and request a turn on each console. If one still `has_backlog` after that, stop the other CPUs and get its turn from `seize`. Print like this after each message, since a panic's own lines can be overwritten when the log fills up.
+A text that's longer than the record size is cut between characters, and its line ends with ` [truncated]`. Each ASCII control byte but tab is printed by its code, as `\x0a`, so a record is always one line.
+
+## Panicking
+A panic has no allowance, and shuts out every other context for good. Half-written records are abandoned, and other contexts' messages are refused with `:panicking`.
+
+1. Get a context from `start_panic(cpu)`. Only the first CPU to panic gets one. That CPU may panic again, and the inner panic then takes over.
+2. Log a message with that context, and take a turn on each console.
+3. If a console still `has_backlog`, stop the other CPUs and get its turn from `seize`. This last resort works even in the middle of a chunk, and then prints that line again.
 
 ## When a device fails
-A turn can't `leave` in the middle of a chunk, and `end_chunk` would say that the chunk went out. So call `give_up`. The turn is then over, and the console passes on as it does when an owner leaves.
+A turn can't `leave` in the middle of a chunk, and `end_chunk` would say that the chunk went out. So call `give_up`. The turn is then over, and the console passes on as it does when an owner leaves. The chunk counts as not sent, so whoever prints next begins at its first byte.
 
 ```stet
 import truck/anylog { Allowances, Context, KernelLog }
@@ -106,12 +118,14 @@ fn main() {
 #0 brake not safe
 ```
 
-Whoever prints next begins at the chunk's first byte, so **a device that took part of the chunk gets that part again.** A turn with no chunk in flight that gives up just leaves, and one that's already over changes nothing. It works on a paused console and in a panic too, though a panic that gives up has to ask for another turn itself.
-
-The log doesn't remember the error, so a background task that keeps giving up keeps being called for. Have it sleep between tries, or pause the console. `print` can't give up, so take the turn step by step on a device that can fail.
+A turn that gives up with no chunk in flight just leaves, and one that's already over changes nothing. Giving up works on a paused console and in a panic too, though a panic that gives up has to ask for another turn itself.
 
 ## A slow console beside a fast one
-Here the flight recorder takes everything, and the 9600 baud port only what's at least a warning. The chatter costs the port nothing, and overwrites older chatter before it would a warning that's still needed.
+A message has a *severity*, which is `:debug`, `:info`, `:warning` or `:error`. `reserve` and `append` take one, and use `:info` if you give none. A line is marked `/D`, `/W` or `/E` after its number, unless it's info. A message from an emergency or a panic counts as more severe than an error.
+
+A console *wants* the messages that are at least as severe as its *threshold*, and *skips* the rest. The thresholds are set when the log is made, and a console that's past the end of that list has `:debug`. A console *needs* a record that it wants and hasn't begun to print. A full log overwrites a record that no console needs, or else the oldest of the least severe.
+
+Here the flight recorder takes everything, and the slow port only what's at least a warning. The chatter costs the port nothing, and overwrites older chatter before it would a warning that's still needed.
 
 ```stet
 import truck/anylog { Allowances, Context, KernelLog }
@@ -147,12 +161,10 @@ The port skipped 200, and printed:
 #201 skid
 ```
 
-`reserve` and `append` take a severity, which is `:info` if you give none. A line is marked `/D`, `/W` or `/E` after its number, unless it's info. A console that's past the end of `thresholds` has `:debug`.
-
-A logger should only ask for a turn where `log.wants(console, context, severity)`, or it may be handed somebody else's lines. It should ask there even if the log was full, since that console has a missed record to report.
+A logger should take one turn on each console where `log.wants(console, context, severity)`. Anywhere else it could only be handed somebody else's lines. It should ask for those turns even if the log was full, since those consoles have a missed record to report.
 
 ## Borrowing a console's wire
-A log line would spoil a calibration download on the same wire. So pause the console, and start the download once it's *quiet*: paused, with no chunk in flight.
+A log line would spoil a calibration download on the same wire. So pause the console, and start the download once it's *quiet*, which means that it's paused and has no chunk in flight. A paused console gives a turn to nobody but a panic, not even to an emergency, and carries on from the same byte when it's resumed.
 
 ```stet
 import truck/anylog { Allowances, Context, KernelLog }
@@ -185,11 +197,43 @@ quiet: true
 #0 h[download]ello
 ```
 
-`pause` and `resume` never wait, and `is_paused` says which came last. They don't nest, so one `resume` undoes any number of pauses. After it, wake the background task if the console `needs_background`. Don't wait for `is_quiet` in a context that may have interrupted the owner, since its chunk couldn't end.
+`pause` and `resume` never wait, and `is_paused` says which came last. After `resume`, wake the background task if the console `needs_background`.
 
-A paused console still needs its records, and misses those that a full log overwrites. **A panic ignores the pause,** since its message has to reach every console. So a download can't count on the wire once the log `is_panicking`, even if the console is quiet.
+## Warnings
+**Calling the log**
+- The package has no atomics, so on real hardware it's up to you to keep two steps from overlapping.
+- Put a limit on how long you try again after `:wait`, and then `leave`. An owner that has hung, or is held up by an interrupt, keeps its console meanwhile. This matters most in a panic.
+- Keep each Reservation and Turn with the log that gave it out. One from another log can act for somebody else, and so commit their half-written record.
+- Bytes above 0x7f are printed as they are, even Unicode's own controls. So is `\`, which lets a text look like a code.
+
+**Lines that come late**
+- An emergency's line waits behind the whole backlog, since a console prints in order. An emergency has an allowance too, so its own line may be left to a later turn.
+- A background task that only runs on an idle CPU can leave even an emergency's line waiting for an ordinary task's work. For example, an emergency that interrupts a chunk on its own CPU can't wait for it, and leaves its line to be printed later. Give the background task a CPU that has time for it.
+- A console stands still if its turn passes to a waiter that has been interrupted, since the log can't tell. That lasts until the waiter runs, or somebody more urgent logs.
+- All interrupts and NMIs are equally urgent, so an NMI waits out a low interrupt's turn. One that can't wait should raise an emergency.
+
+**Records that get lost**
+- A reservation that's never committed or abandoned keeps its slot until a panic. If every slot is kept like that, even an emergency's message is refused.
+- A full log always makes room for a new message if it can, so even one that no console wants can overwrite an error.
+- A paused console still needs its records, so they can crowd out those of another console. It also misses those that a full log overwrites.
+
+**Panics**
+- A panic prints on the consoles in the order that it visits them, which in the simulator is the scenario's. So put the fastest first.
+- A panic can overwrite its own lines, once the log has only emergencies' and panics' records left. So print after each message.
+- A panic ignores a pause, since its message has to reach every console. So a download can't count on the wire once the log `is_panicking`, even if the console is quiet.
+
+**Pauses**
+- Pauses don't nest, so one `resume` undoes any number of them.
+- Don't wait for `is_quiet` in a context that may have interrupted the owner, since its chunk couldn't end.
+
+**Devices that fail**
+- A device that took part of a chunk gets that part again if the chunk is given up.
+- The log doesn't remember an error, so a background task that keeps giving up keeps being called for. Have it sleep between tries, or pause the console.
+- `print` can't give up, so take the turn step by step on a device that can fail.
 
 ## Simulating a computer
+The simulator runs the real log on a computer that you describe in a *scenario*. In this one, the brakes have an emergency while the engine's task is printing.
+
 ```stet
 import truck/anylog/simulation { Device, Job, Scenario }
 
@@ -224,20 +268,60 @@ abs       0.005    1.000    22.000    0.000  23.005  23.005
 
 Ended at 28.005 ms.
 ```
-A job is a `:task`, an `:interrupt(level)` or an `:nmi`, and its actions are `:work`, `:sleep`, `:log`, `:log_at(severity, text)`, `:emergency`, `:panic`, `:pause(console)` and `:resume(console)`. A device can have a `threshold`, and if it skips any records, a line such as `Skipped: 5` follows its own. If it ends the run paused, next comes `Still paused.`, or `Still paused, with more to print.` if it has a backlog. The same figures are in `run.consoles` and `run.delays`. simulator/scenario.stet lists the settings. `run` fails with `NoSuchCpu` or `NoSuchConsole` if the scenario names one that it doesn't have.
 
-In a console's lines, the run's text keeps a tab, and shows any other character that's unsafe to print by its code, as `\u{9b}` or `\u{200f}`. A console's `lines` have the characters themselves.
+### Writing a scenario
+A scenario has CPUs, a `Device` for each console, and jobs. simulator/scenario.stet lists all the settings and their defaults. Each device has its own background task, which runs when its `background_cpu` has nothing else to do.
 
-A scenario's `urgent_patience` limits each wait of an emergency or a panic, and its `patience` limits everybody else's. Both are 100 ms by default. Keep `urgent_patience` longer than a chunk takes, or an emergency may leave before it can take over, and a panic may cut a line off.
+A job is a `:task`, an `:interrupt(level)` or an `:nmi`, and takes its actions in order.
 
-A run has to end before the longest duration, which is 2^60 microseconds, or over 36,000 years. `run` fails with `RunTooLong` if its clock would reach that. A patience or a piece of work may be that long, if the clock never gets there.
+| Action | What the job does |
+|-|-|
+| `:work(span)` | It keeps its CPU busy for that long. |
+| `:sleep(span)` | It leaves its CPU to others for that long. |
+| `:log(text)` | It logs an info message, and takes a turn on each console that wants it. |
+| `:log_at(severity, text)` | It does the same with another severity. |
+| `:emergency(text)` | It logs an info message as an emergency. |
+| `:panic(text)` | It panics with an info message. The run ends when that has printed. |
+| `:pause(console)`, `:resume(console)` | It pauses or resumes the console with that index, which takes no time. |
 
-A *stretch* is the time from a job's waking to its next sleep, or its end. Its delay is how much later it ends than it would if logging took no time, while every job woke at the same moments and in the same order, did the same work, and was scheduled by the same rules. "Total" is the sum of those delays, and "worst" is the largest. "Held up" is what's left of the total after the job's own storing, waiting and printing. A stretch that another job's panic cuts short is charged for its CPU's logging from its waking until the panic. **That job's figures may be too low,** so its delay `is_cut_short`, and the table is followed by a line such as `Cut short by the panic: a, b`.
+The scenario's `urgent_patience` limits each wait of an emergency or a panic, and its `patience` limits everybody else's. Both are 100 ms by default. Keep `urgent_patience` longer than a chunk takes, or an emergency may leave before it can take over, and a panic may cut a line off.
 
-## What's proved, and what's tested
-The claims are beside the code, and proved.stet has those about several calls. They hold for any order of steps, as long as no two steps overlap. A console *needs* a record that it wants and hasn't begun to print, and its *backlog* is all that it has left to print.
+`run` refuses a scenario that names a CPU or a console that it doesn't have, with `NoSuchCpu` or `NoSuchConsole`. It fails with `RunTooLong` if its clock would reach the longest duration, which is 2^60 microseconds, or over 36,000 years. A patience or a piece of work may be that long, if the clock never gets there.
 
-`print` is only partly proved. It's proved to get through as much of its console's backlog as its allowance covers, or else to change nothing. That it hands those bytes to your function is only tested, and that it leaves the other consoles alone isn't proved. Its proofs only cover the functions that this package passes to it, and not yours.
+### Reading the consoles
+For each console, a run's text shows its lines, with the time that each one ended, and then the turns that printed them. The same figures are in `run.consoles`.
+
+If the console skipped any records, a line such as `Skipped: 5` follows its own. If it ends the run paused, next comes `Still paused.`, or `Still paused, with more to print.` if it has a backlog.
+
+The text keeps a tab, and shows any other character that's unsafe to print by its code, as `\u{9b}` or `\u{200f}`. A console's `lines` have the characters themselves.
+
+### Reading the delays
+The last table, which is also in `run.delays`, shows what logging cost each job. A *stretch* is the time from a job's waking to its next sleep, or its end. Its delay is how much later it ends than it would if logging took no time, while every job woke at the same moments and in the same order, did the same work, and was scheduled by the same rules.
+
+"Total" is the sum of those delays, and "worst" is the largest. "Storing", "waiting" and "printing" are the job's own logging, and "held up" is the rest of the total.
+
+A stretch that another job's panic cuts short has no end, so it's charged for its CPU's logging from its waking until the panic. That job's figures may be too low, so its delay `is_cut_short`, and the table is followed by a line such as `Cut short by the panic: a, b`.
+
+## What's proved, and what's only tested
+Most of the log's promises are proved, and the simulator is only tested. The proofs hold for any order of steps, as long as no two steps overlap.
+
+| SPEC.md's promise | Is it proved? |
+|-|-|
+| A half-written record is never printed. | It's proved. |
+| Each console reports exactly how many records it missed. | It's proved. |
+| Outside a panic, no task prints beyond its turn's allowance. | It's proved. |
+| A more urgent context can take the console from a less urgent one, but never the reverse. | It's proved. |
+| Emergencies take over at safe points. | It's proved. |
+| Printing passes to a waiting logger or the background task after a bounded turn. | It's proved. Waking the background task is up to you. |
+| Records are reserved in fixed storage, from tasks and nested interrupts. | It's proved. |
+| Consoles have separate positions. | It's proved for a turn that's taken step by step, and only tested for `print`. |
+| A panic takes over safely. | It's proved to shut the others out, and to get its message out if it seizes the console. That it does so if it waits is only tested. |
+| Runs show console output and the delay imposed on each task. | It's only tested. |
+
+The table is about the calls that take one step. `print`, which takes a whole turn, is only partly proved. It's proved to get through as much of its console's backlog as its allowance covers, or else to change nothing. That it hands those bytes to your function is only tested, and that it leaves the other consoles alone isn't proved. Its proofs only cover the functions that this package passes to it, and not yours.
+
+### The proofs in full
+Each call's claims are beside it in anylog.stet. log/state.stet has those that all calls keep, and proved.stet has those about several calls.
 
 **Records**
 - A committed record has the text that `append` or its writes gave it, and the severity that it was reserved with. It's marked as truncated exactly when the text didn't fit. It then loses only what didn't fit, and any character that would be cut in two. Finding that character is only tested.
@@ -278,13 +362,12 @@ The claims are beside the code, and proved.stet has those about several calls. T
 - No step that changes the log allocates or runs forever.
 - A valid call can't stop the program, even in a panic: every index, sum and line buffer is proved. The one exception is that it stops after 2^56 messages, or 2^56 turns on one console.
 
-**Checked at run time** is whether a call is valid, as each method's `require` says. A call stops the program if it names a console that doesn't exist, makes up a panic's context, seizes outside a panic, asks for an empty chunk, or begins a chunk or leaves while it's sending. `KernelLog.new` needs at least one slot, no more thresholds than consoles, and enough memory.
+### What isn't proved
+Whether a call is valid is checked at run time, as each method's `require` says. A call stops the program if it names a console that doesn't exist, makes up a panic's context, seizes outside a panic, asks for an empty chunk, or begins a chunk or leaves while it's sending. `KernelLog.new` needs at least one slot, no more thresholds than consoles, and enough memory. Whether a Reservation or a Turn came from this log isn't checked.
 
-**Not checked** is whether a Reservation or a Turn came from this log. One from another log can act for somebody else, and so commit their half-written record.
-
-**Only tested,** by examples and by random interleavings and scenarios:
-- That a panic gets its message out when it waits for a console, and doesn't seize it.
-- All of the simulator. Its delays are compared with those from a second run that has no logging, except for a stretch that a panic cuts short.
-- That storing a message and finding a line take no longer in a larger log. The test has 200,000 records, where a search wouldn't finish.
+These are only tested, by examples and by random interleavings and scenarios:
+- A panic gets its message out when it waits for a console, and doesn't seize it.
+- The simulator does what this page says. Its delays are compared with those from a second run that has no logging, except for a stretch that a panic cuts short.
+- Storing a message and finding a line take no longer in a larger log. The test has 200,000 records, where a search wouldn't finish.
 
 On the machine that it was written on, bench/main.stet stores a 66-byte message in about 30 ns, and stores and prints one in about 90 ns. It simulates a million messages in 7 seconds.
