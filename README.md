@@ -17,9 +17,9 @@ The log keeps each message as a *record*, in one of a fixed number of slots. A w
 
 Each *console* prints the records at its own pace, and all that it has left to print is its *backlog*. It misses a record that's overwritten before it begins it, is abandoned by its writer, or is refused because every slot is being written. It then prints a report, such as `** missed 2 records, 3 in all **`.
 
-Whoever logs a message takes a *turn* at printing the backlog, and is the console's *owner* meanwhile. A turn has an *allowance*, which is the most bytes that it may print on that console. When that's spent, the console passes to a logger that's waiting for it, or is left to a background task that you provide. The next owner carries on from the same byte.
+Whoever logs a message takes a *turn* at printing the backlog, and is the console's *owner* meanwhile. A turn has an *allowance*, which is the most bytes that it may print on that console, and each urgency but a panic has its own. When that's spent, the console passes to a logger that's waiting for it, or is left to a background task that you provide. The next owner carries on from the same byte.
 
-An owner gives its device a few bytes at a time, and each such piece is a *chunk*. A chunk is *in flight* while the device is sending it, and any other moment is a *safe point*. A more urgent context can take over the console at a safe point, so smaller chunks let an emergency in sooner.
+An owner gives its device a few bytes at a time, and each such piece is a *chunk*. A chunk is *in flight* while the device is sending it, and any other moment is a *safe point*. A more urgent context can take over the console at a safe point, so smaller chunks let an emergency in sooner. Any logger is more urgent than the background task, so a task that floods the log pays for each turn that it can get.
 
 ## Logging and printing
 Each call is one short step, and other contexts may run between any two. The slow part, sending the bytes, happens between steps. In this example, an interrupt cuts in on a task's message. The task then prints its allowance of 16 bytes, and the background task prints the rest.
@@ -123,7 +123,7 @@ A turn that gives up with no chunk in flight just leaves, and one that's already
 ## A slow console beside a fast one
 A message has a *severity*, which is `:debug`, `:info`, `:warning` or `:error`. `reserve` and `append` take one, and use `:info` if you give none. A line is marked `/D`, `/W` or `/E` after its number, unless it's info. A message from an emergency or a panic counts as more severe than an error.
 
-A console *wants* the messages that are at least as severe as its *threshold*, and *skips* the rest. The thresholds are set when the log is made, and a console that's past the end of that list has `:debug`. A console *needs* a record that it wants and hasn't begun to print. A full log overwrites a record that no console needs, or else the oldest of the least severe.
+A console *wants* the messages that are at least as severe as its *threshold*, and *skips* the rest, which cause no turn, wait, report or call for the background task. The thresholds are set when the log is made, and a console that's past the end of that list has `:debug`. A console *needs* a record that it wants and hasn't begun to print. A full log overwrites a record that no console needs, or else the oldest of the least severe.
 
 Here the flight recorder takes everything, and the slow port only what's at least a warning. The chatter costs the port nothing, and overwrites older chatter before it would a warning that's still needed.
 
@@ -197,7 +197,7 @@ quiet: true
 #0 h[download]ello
 ```
 
-`pause` and `resume` never wait, and `is_paused` says which came last. After `resume`, wake the background task if the console `needs_background`.
+`pause` and `resume` never wait and need no context, and `is_paused` says which came last. After `resume`, wake the background task if the console `needs_background`.
 
 ## Warnings
 **Calling the log**
